@@ -1,0 +1,88 @@
+import ./course { Course, all_strides }
+import ./race { Outcome, Race }
+import ./rival
+import ./walking { Move }
+
+// Plays a room to its end, and returns the race as it stood before each turn and after the last.
+fn play(room: Room, your_move: fn(Course, Race) -> Move) -> List<Race> {
+  course = Course.new(room.plan)
+  var race = Race.new(course.floor), history = [race] + List<Race>()
+  while race.outcome(course.floor) is none {
+    expect history.size <= 70
+    yours: Move = if race.you.glass is :spilled { :hold } else { your_move(course, race) }
+    his = rival.choose(course, race, room.foresight, history.size - 1)
+    race = race.after(course.floor, yours, his)
+    history.push(race)
+  }
+
+  history
+}
+
+fn outcome(room: Room, history: [Race]) -> Outcome? {
+  history[history.size - 1].outcome(Course.new(room.plan).floor)
+}
+
+// Plays moves that are given by their first letters.
+fn play_line(room: Room, line: Str) -> List<Race> {
+  var at = 0
+  play(room, (_, _) => {
+    at += 1
+    Move.all.first_where(move => move.name[0] == line[at - 1]) else panic("not a move")
+  })
+}
+
+table winning_line(room: Room) -> Str {
+  :breakfast_room => "frlfshhlr"
+  :palm_court     => "frlfsfshlrl"
+  :grill_room     => "lfrfrflffhl"
+  :banquet_hall   => "frlhhfrsflhl"
+  :winter_garden  => "flhrhlrhfhsr"
+  :unlisted_room  => "frlfslrfhrsf"
+}
+
+test "every room can be won" {
+  room = each(Room.all)
+  expect outcome(room, play_line(room, winning_line(room))) == :you_won
+}
+
+test "no room is won by hurrying with no thought for the water" {
+  room = each(Room.all)
+  history = play(room, (course, race) => {
+    Move.all.min_by(move => course.distance(race.forecast(course.floor, move).stride))
+      else panic("no moves")
+  })
+
+  expect outcome(room, history) != :you_won
+}
+
+test "the doors are equally far, and no open square is cut off from the far table" {
+  course = Course.new(each(Room.all).plan)
+  start = Race.new(course.floor)
+  expect course.turns_to_go(start.you) == course.turns_to_go(start.him)
+  for stride in all_strides(course.floor) { expect course.distance(stride) >= 0 }
+}
+
+test "he finishes even if you stand at the door and shake your glass" {
+  room = each(Room.all)
+  move = each(Move.hold, Move.left, Move.right)
+  expect outcome(room, play(room, (_, _) => move)) == :he_won
+}
+
+test "in the later rooms he stops dead, though walking on would be quicker and spill nothing" {
+  room = each(Room.grill_room, Room.banquet_hall, Room.winter_garden, Room.unlisted_room)
+  course = Course.new(room.plan)
+  history = play_line(room, winning_line(room))
+  var needless_stops = 0
+  for turn in 1..history.size {
+    before = history[turn - 1]
+    him = history[turn].him
+    had_better = Move.all.any(move => {
+      instead = before.swapped().forecast(course.floor, move)
+      instead.glass is :full(_) and course.turns_to_go(instead) < course.turns_to_go(him)
+    })
+
+    if before.him.stride.pace > 0 and him.stride.pace == 0 and had_better { needless_stops += 1 }
+  }
+
+  expect needless_stops > 0
+}
