@@ -18,6 +18,9 @@ pub table Move | ripple: Ripple {
   slower       | 2
 }
 
+// The letter that a player types for this move.
+pub fn Move.key(self) -> Str { @name[..1] }
+
 // Meeting a table or a wall makes this ripple, in place of the move's own.
 pub const bump_ripple: Ripple = 3
 
