@@ -1,13 +1,31 @@
-import ./board
-import ./course { Course }
-import ./race { Race }
+// Reads the player's lines, and prints the game's. All the rest is in modules that use no ports.
+import cli
+import io
 import ./rooms { Room }
+import ./session { Session }
 
-fn main() {
-  Console.print("THE OTHER WAITER'S GLASS")
-  course = Course.new(Room.breakfast_room.plan)
-  race = Race.new(course.floor)
-  for line in board.room_lines(course, race, "Turn 1") + board.choice_lines(course, race) {
-    Console.print(line)
+type RoomNumber = Int where 1 <= it <= 6
+
+// Race an unseen waiter across a dining room without spilling your water.
+data Options {
+  room: RoomNumber = 1,  // start in room N, from 1 to 6
+}
+
+Options is cli.Cli { room as "--room N" }
+
+fn print_lines(lines: [Text]) {
+  for line in lines { Console.print(line) }
+}
+
+fn main() -> u8 {
+  options = cli.read<Options>("glass") catch e { return cli.report(e) }
+  var session = Session.new(Room.all[options.room - 1]), input = io.stdin()
+  print_lines(session.greet())
+  while not session.is_over {
+    typed = input.read_line() catch e { return io.report(1, "glass: {e}") }
+    line = typed else break
+    print_lines(session.answer(line.utf8_lossy()))
   }
+
+  0
 }

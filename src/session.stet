@@ -1,0 +1,140 @@
+// One sitting at the terminal: it takes the player's lines, and returns the lines to print.
+import ./board
+import ./course { Course }
+import ./race { Outcome, Race }
+import ./rival
+import ./rooms { Room }
+import ./walking { Move }
+
+const rules = """
+  You are A. Carry your glass to the far table [*] before B does. B is a tray at
+  shoulder height. You both move at once, and you can walk through him.
+
+  Each turn, type one move. You then go 0, 1 or 2 squares, by your pace.
+    f faster -2     l left -1     h hold 0     r right +1     s slower +2
+  The number is the ripple that the move makes. If you bump a table [o] or a
+  wall you stop dead, and the ripple is +3 instead.
+
+  Water swings: what was +2 on one turn is -2 on the next. Your ripple is added
+  to your glass now, and to his a turn later. His are added to yours likewise.
+  Past +3 or -3 the glass spills, and you lose a turn refilling it.
+
+  "To go" is the fewest turns left if nothing more is spilled. The doors are
+  equally far, so to win you'll have to upset him.
+  """
+
+type Command = move(Move) | blank | again | help | quit | unknown
+
+fn parse(line: Str) -> Command {
+  word = line.trim().lower_ascii()
+  for move in Move.all {
+    if word == move.key() or word == move.name { return :move(move) }
+  }
+
+  match word {
+    "" => :blank
+    "again" => :again
+    "help" | "?" => :help
+    "quit" | "q" => :quit
+    else => :unknown
+  }
+}
+
+pub type Session {
+  room: Room,
+  course: Course,
+  race: Race,
+  turns_played: Int,
+  pub readonly is_over: Bool,
+}
+
+pub fn Session.new(room: Room) -> Session {
+  course = Course.new(room.plan)
+  Session { room, race: Race.new(course.floor), course, turns_played: 0, is_over: false }
+}
+
+pub fn Session.greet(edit self) -> List<Text> {
+  title: List<Text> = ["THE OTHER WAITER'S GLASS", ""]
+  title + rules_lines() + @enter(@room)
+}
+
+pub fn Session.answer(edit self, line: Str) -> List<Text> {
+  outcome = @race.outcome(@course.floor)
+  match parse(line) {
+    :quit => {
+      @is_over = true
+      ["You set down the tray."]
+    }
+    :help => rules_lines() + @screen()
+    :again => @enter(@room)
+    :blank if outcome is some(ended) => @enter(@room_after(ended))
+    :move(move) if outcome is none => @attempt(move)
+    :move(_) | :blank | :unknown => [@prompt()]
+  }
+}
+
+fn rules_lines() -> List<Text> { rules.lines().map(line => "{line}") + [""] }
+
+fn Session.enter(edit self, room: Room) -> List<Text> {
+  self = Session.new(room)
+  @screen()
+}
+
+fn Session.room_after(self, outcome: Outcome) -> Room {
+  if outcome != :you_won { return @room }
+  @room.next() else panic("winning the last room ends the session")
+}
+
+fn Session.attempt(edit self, move: Move) -> List<Text> {
+  if not @race.you.stride.allows(move) {
+    reason = if move == :faster { "You're already running." } else { "You're already still." }
+    return [reason, @prompt()]
+  }
+
+  var lines: List<Text> = [""]
+  @play_turn(move)
+
+  // There's nothing to choose on the turn that you refill, so it passes without a question.
+  if @race.you.glass is :spilled and @race.outcome(@course.floor) is none {
+    lines.push("You spill, and spend a turn refilling.")
+    @play_turn(:hold)
+  }
+
+  @is_over = @race.outcome(@course.floor) == :you_won and @room.next() is none
+  lines + @screen()
+}
+
+fn Session.play_turn(edit self, your_move: Move) {
+  his_move = rival.choose(@course, @race, @room.foresight, @turns_played)
+  @race = @race.after(@course.floor, your_move, his_move)
+  @turns_played += 1
+}
+
+fn Session.screen(self) -> List<Text> {
+  if @race.outcome(@course.floor) is some(outcome) {
+    lines = board.map_lines(@course.floor, @race) + [verdict(outcome, @turns_played)]
+    return if @is_over { lines } else { lines + [@prompt()] }
+  }
+
+  heading = "Room {@room.number()} of {Room.all.size}, {@room.title}, turn {@turns_played + 1}"
+  board.room_lines(@course, @race, heading) + board.choice_lines(@course, @race) + [@prompt()]
+}
+
+fn verdict(outcome: Outcome, turns: Int) -> Text {
+  match outcome {
+    :you_won => "You reach the far table first, in {turns} turns. You win."
+    :he_won => "He reaches the far table first, in {turns} turns. You lose."
+    :dead_heat => "You reach the far table together, in {turns} turns. Nobody wins."
+  }
+}
+
+fn Session.prompt(self) -> Text {
+  match @race.outcome(@course.floor) {
+    none => {
+      keys = Move.all.filter(move => @race.you.stride.allows(move)).map(move => move.key())
+      "Your move? Type {keys.join(", ")}, or help, again or quit."
+    }
+    some(:you_won) => "Press Enter for the {@room_after(:you_won).title}, or type again or quit."
+    some(:he_won | :dead_heat) => "Press Enter to try this room again, or type quit."
+  }
+}

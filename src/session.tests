@@ -1,0 +1,88 @@
+// Types each letter as a line, and returns the answer to the last.
+fn Session.type_keys(edit self, keys: Str) -> Text {
+  var answer = ""
+  for key in keys.chars { answer = @answer("{key}").join("\n") }
+  answer
+}
+
+test "a move is its letter or its name, in either case" {
+  expect parse(each("f", "F", "faster", "  Faster\t")) == :move(:faster)
+  expect parse(each("ff", "fast", "f h", "é")) == :unknown
+}
+
+test "a line that isn't a possible move costs no turn" {
+  var session = Session.new(:breakfast_room)
+  before = session.race
+  expect session.answer(each("", "s", "help", "dance")).last() == session.prompt()
+  expect session.race == before and session.turns_played == 0
+}
+
+test "a win leads to the next room" {
+  var session = Session.new(:breakfast_room)
+  expect session.type_keys("frlfshhlr").contains("You win.")
+  expect session.type_keys("h") == "Press Enter for the Palm Court, or type again or quit."
+  expect session.answer("").join("\n").contains("Room 2 of 6, Palm Court, turn 1")
+}
+
+test "a loss leads to the same room" {
+  var session = Session.new(:palm_court)
+  expect session.type_keys("h".repeat(30)).contains("try this room again")
+  expect session.race.outcome(session.course.floor) == :he_won
+  expect session.answer("").join("\n").contains("Palm Court, turn 1")
+}
+
+test "again starts the room afresh" {
+  var session = Session.new(:grill_room)
+  _ = session.type_keys("lf")
+  _ = session.answer("again")
+  expect session.race == Race.new(session.course.floor) and session.turns_played == 0
+}
+
+test "winning the last room ends the session" {
+  var session = Session.new(:unlisted_room)
+  expect session.type_keys("frlfslrfhrsf").contains("You win.") and session.is_over
+}
+
+// This reads only what a player would: the row for a move, and then the next screen.
+test "what a move's row says is what happens" (room: Room, moves: List<Move>) {
+  var session = Session.new(room)
+  var shown = session.greet()
+  for move in moves {
+    label = "{move.key()}  {move.name}"
+    row = "{shown.first_where(line => line.starts_with(label)) else continue}"
+    water = (row.cut('=').1 else panic("no sum")).words().first() else panic("no total")
+    turns_before = session.turns_played
+
+    shown = session.answer(move.key())
+    if session.race.outcome(session.course.floor) is not none { return }
+    if row.contains("SPILL") {
+      expect water.to_int() is some(level) and level.abs() > 3
+      expect session.turns_played == turns_before + 2
+    } else {
+      expect shown.first_where(line => line.contains("] forward"))?.ends_with(" {water}") == true
+      expect session.turns_played == turns_before + 1
+    }
+  }
+}
+
+type Line = move(Move) | blank | again | help | other(Text)
+
+test "whatever is typed, the answer fits 80 columns and ends in a question" (
+  room: Room,
+  lines: List<Line>,
+) {
+  var session = Session.new(room)
+  for line in lines {
+    answer = session.answer(match line {
+      :move(move) => move.key()
+      :blank => ""
+      :again => "again"
+      :help => "help"
+      :other(text) => text
+    })
+
+    expect answer.all(printed => printed.size <= 80)
+    if session.is_over { return }
+    expect answer.last() == session.prompt()
+  }
+}
