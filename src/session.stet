@@ -1,6 +1,7 @@
 // One sitting at the terminal: it takes the player's lines, and returns the lines to print.
 import ./board
 import ./course { Course }
+import ./observer { Observer, Turn }
 import ./race { Outcome, Race }
 import ./rival
 import ./rooms { Room }
@@ -45,12 +46,14 @@ pub type Session {
   course: Course,
   race: Race,
   turns_played: Int,
+  observer: Observer,
   pub readonly is_over: Bool,
 }
 
 pub fn Session.new(room: Room) -> Session {
   course = Course.new(room.plan)
-  Session { room, race: Race.new(course.floor), course, turns_played: 0, is_over: false }
+  race = Race.new(course.floor)
+  Session { room, course, race, turns_played: 0, observer: Observer.new(), is_over: false }
 }
 
 pub fn Session.greet(edit self) -> List<Text> {
@@ -65,7 +68,7 @@ pub fn Session.answer(edit self, line: Str) -> List<Text> {
       @is_over = true
       ["You set down the tray."]
     }
-    :help => rules_lines() + @screen()
+    :help => rules_lines() + [""] + @screen()
     :again => @enter(@room)
     :blank if outcome is some(ended) => @enter(@room_after(ended))
     :move(move) if outcome is none => @attempt(move)
@@ -73,11 +76,13 @@ pub fn Session.answer(edit self, line: Str) -> List<Text> {
   }
 }
 
-fn rules_lines() -> List<Text> { rules.lines().map(line => "{line}") + [""] }
+fn rules_lines() -> List<Text> { rules.lines().map(line => "{line}") }
 
 fn Session.enter(edit self, room: Room) -> List<Text> {
-  self = Session.new(room)
-  @screen()
+  self = Session { ..Session.new(room), observer: @observer }
+  var lines: List<Text> = [""]
+  lines.append(@observer.note_start(room))
+  lines + [""] + @screen()
 }
 
 fn Session.room_after(self, outcome: Outcome) -> Room {
@@ -92,22 +97,30 @@ fn Session.attempt(edit self, move: Move) -> List<Text> {
   }
 
   var lines: List<Text> = [""]
-  @play_turn(move)
+  lines.append(@play_turn(move))
 
   // There's nothing to choose on the turn that you refill, so it passes without a question.
   if @race.you.glass is :spilled and @race.outcome(@course.floor) is none {
-    lines.push("You spill, and spend a turn refilling.")
-    @play_turn(:hold)
+    lines.append(@play_turn(:hold))
   }
 
-  @is_over = @race.outcome(@course.floor) == :you_won and @room.next() is none
-  lines + @screen()
+  if @race.outcome(@course.floor) is some(outcome) {
+    lines.append(@observer.note_finish(@room, outcome))
+    @is_over = outcome == :you_won and @room.next() is none
+  }
+
+  lines.append([""] + @screen())
+  if @is_over { lines.append([""] + @observer.note_last_word()) }
+  lines
 }
 
-fn Session.play_turn(edit self, your_move: Move) {
+// Returns the observation of the turn.
+fn Session.play_turn(edit self, your_move: Move) -> List<Text> {
   his_move = rival.choose(@course, @race, @room.foresight, @turns_played)
+  turn = Turn { before: @race, your_move, his_move }
   @race = @race.after(@course.floor, your_move, his_move)
   @turns_played += 1
+  @observer.note_turn(@room, @course.floor, turn)
 }
 
 fn Session.screen(self) -> List<Text> {

@@ -86,3 +86,14 @@ test "whatever is typed, the answer fits 80 columns and ends in a question" (
     expect answer.last() == session.prompt()
   }
 }
+
+test "observations are numbered in one run, through losses, restarts and new rooms" {
+  var session = Session.new(:breakfast_room)
+  var printed = session.greet()
+  typed = ["f", "again"] + List.filled(20, "h") + [""] + "f r l f s h h l r".words().list() + [""]
+  for line in typed { printed.append(session.answer(line)) }
+
+  observations = printed.filter(line => line.starts_with("Observation "))
+  expect session.room == :palm_court
+  for at, line in observations { expect line.starts_with("Observation {at + 1}. ") }
+}

@@ -1,0 +1,132 @@
+// The numbered observations. They report what happened, and have no effect on the race.
+import unicode/wrapping
+import ./floor { Floor }
+import ./race { Outcome, Race, Waiter }
+import ./remarks
+import ./rooms { Room }
+import ./walking { Move }
+import ./water { Ripple }
+
+// A spill this soon after he has stopped dead refers the reader back to that observation.
+const memory_turns = 4
+
+pub type Observer {
+  count: Int = 0,
+  glasses_set: Int = 2,
+  asides_made: Map<Room, Int> = Map(),  // has an entry for each room that has been entered
+  last_stop: Int? = none,               // the observation in which B last stopped, in this race
+  has_seen_passing: Bool = false,
+}
+
+pub fn Observer.new() -> Observer { Observer {} }
+
+// One turn, as it was chosen.
+pub data Turn { before: Race, your_move: Move, his_move: Move }
+
+table Deed     | words: Str {
+  refilled     | "refilled"
+  bumped       | "stopped dead against the furniture"
+  paused       | "paused"
+  stood        | "stood still"
+  kept_pace    | "kept pace"
+  set_off      | "set off"
+  quickened    | "quickened"
+  slowed       | "slowed"
+  turned_left  | "turned left"
+  turned_right | "turned right"
+}
+
+fn deed(floor: Floor, waiter: Waiter, move: Move) -> Deed {
+  if waiter.glass is :spilled { return :refilled }
+  if waiter.stride.step(floor, move).is_bump { return :bumped }
+
+  pace = waiter.stride.pace
+  match move {
+    :hold => if pace == 0 { :stood } else { :kept_pace }
+    :faster => if pace == 0 { :set_off } else { :quickened }
+    :slower => if pace == 1 { :paused } else { :slowed }
+    :left => :turned_left
+    :right => :turned_right
+  }
+}
+
+pub fn Observer.note_start(edit self, room: Room) -> List<Text> {
+  @last_stop = none
+  if @asides_made.has(room) { return @record(["Trial repeated. The carpet has dried."]) }
+
+  @asides_made[room] = 0
+  @record([remarks.opening(room)])
+}
+
+pub fn Observer.note_turn(edit self, room: Room, floor: Floor, turn: Turn) -> List<Text> {
+  before = turn.before
+  after = before.after(floor, turn.your_move, turn.his_move)
+  yours = deed(floor, before.you, turn.your_move)
+  his = deed(floor, before.him, turn.his_move)
+  var notes: List<Text> = ["Subject A {yours.words}.", "Subject B {his.words}."]
+
+  if after.you.glass is :spilled {
+    notes.push(spill("A", "B", before.you, after.you.sent))
+    if @last_stop.take() is some(number) and @count - number < memory_turns {
+      notes.push("See Observation {number}.")
+    }
+  }
+
+  if after.him.glass is :spilled { notes.push(spill("B", "A", before.him, after.him.sent)) }
+  var is_quiet = after.you.glass is :full(_) and after.him.glass is :full(_)
+
+  if before.him.stride.pace > 0 and after.him.stride.pace == 0 {
+    if is_quiet { notes.push("Carpet dry.") }
+    notes.push(@set_another_glass())
+    @last_stop = @count + 1
+    is_quiet = false
+  }
+
+  if after.you.stride.square == after.him.stride.square and not @has_seen_passing {
+    @has_seen_passing = true
+    notes.push(remarks.on_passing)
+    is_quiet = false
+  }
+
+  // He keeps to the bare facts in every other observation.
+  if is_quiet and @count % 2 == 0 and @next_aside(room) is some(aside) { notes.push(aside) }
+
+  @record(notes)
+}
+
+// The other waiter is blamed if the water would have stayed in without his ripple.
+fn spill(subject: Str, other: Str, waiter: Waiter, own: Ripple) -> Text {
+  if waiter.glass.after(0, own) is :spilled {
+    "Subject {subject} spilled, unassisted."
+  } else {
+    "Subject {other}'s ripple took Subject {subject}'s water over the rim."
+  }
+}
+
+pub fn Observer.note_finish(edit self, room: Room, outcome: Outcome) -> List<Text> {
+  glasses = @set_another_glass()
+  @record(["{remarks.closing(room, outcome)} {glasses}"])
+}
+
+pub fn Observer.note_last_word(edit self) -> List<Text> { @record([remarks.last_word]) }
+
+fn Observer.next_aside(edit self, room: Room) -> Text? {
+  edit made = @asides_made.get_or_insert(room, 0)
+  aside: Text = try remarks.asides(room).get(made)
+  made += 1
+  aside
+}
+
+const number_names = "No One Two Three Four Five Six Seven Eight Nine Ten Eleven Twelve"
+
+fn Observer.set_another_glass(edit self) -> Text {
+  @glasses_set += 1
+  name = number_names.words().get(@glasses_set) else return "{@glasses_set} glasses now set."
+  "{name} glasses now set."
+}
+
+fn Observer.record(edit self, notes: [Text]) -> List<Text> {
+  @count += 1
+  text = "Observation {@count}. {notes.join(" ")}".replace("\n", " ")
+  wrapping.at_spaces(text, 78.0, word => F64(word.size))
+}

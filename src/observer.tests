@@ -1,0 +1,52 @@
+const plan = """
+  A........#
+  B........*
+  """
+
+// Returns the observation of each turn, on one line.
+fn observed(turns: [(Move, Move)]) -> List<Text> {
+  floor = Floor.new(plan)
+  var observer = Observer.new(), race = Race.new(floor), notes = List<Text>()
+  for (your_move, his_move) in turns {
+    turn = Turn { before: race, your_move, his_move }
+    notes.push(observer.note_turn(:breakfast_room, floor, turn).join(" "))
+    race = race.after(floor, your_move, his_move)
+  }
+
+  notes
+}
+
+test "each pause of his sets another glass" {
+  notes = observed([(:hold, :faster), (:faster, :slower)])
+  expect notes[0] == "Observation 1. Subject A stood still. Subject B set off. No wires found."
+  expect notes[1].contains("Subject B paused.") and notes[1].ends_with("Three glasses now set.")
+
+  calm = observed([(:faster, :faster), (:hold, :hold), (:hold, :slower)])
+  expect calm[2].ends_with("Subject B paused. Carpet dry. Three glasses now set.")
+}
+
+test "a spill is blamed on whoever caused it" {
+  alone = observed([(:faster, :hold), (:hold, :hold), (:faster, :hold), (:hold, :hold)])
+  expect alone[2].contains("Subject A spilled, unassisted.")
+  expect alone[3].contains("Subject A refilled.")
+  expect alone[3].contains("Subject A's ripple took Subject B's water over the rim.")
+}
+
+test "a spill soon after his pause refers back to it" {
+  notes = observed([(:faster, :faster), (:hold, :hold), (:hold, :slower), (:slower, :hold)])
+  expect notes[3].ends_with(
+    "Subject B's ripple took Subject A's water over the rim. See Observation 3."
+  )
+}
+
+test "no aside is made twice" {
+  all = observed(List.filled(40, (Move.hold, Move.hold))).join(" ")
+  for aside in remarks.asides(:breakfast_room) { expect all.count(aside) == 1 }
+}
+
+test "a room is introduced only once" {
+  var observer = Observer.new()
+  expect observer.note_start(:palm_court)[0].starts_with("Observation 1. Palm Court.")
+  expect observer.note_start(:palm_court)
+    == ["Observation 2. Trial repeated. The carpet has dried."]
+}
