@@ -8,7 +8,7 @@ type RoomNumber = Int where 1 <= it <= 6
 
 // Race an unseen waiter across a dining room without spilling your water.
 data Options {
-  room: RoomNumber = 1,  // start in room N, from 1 to 6
+  room: RoomNumber = 1,  // start in room N
 }
 
 Options is cli.Cli { room as "--room N" }

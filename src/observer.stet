@@ -97,7 +97,7 @@ pub fn Observer.note_turn(edit self, room: Room, floor: Floor, turn: Turn) -> Li
 // The other waiter is blamed if the water would have stayed in without his ripple.
 fn spill(subject: Str, other: Str, waiter: Waiter, own: Ripple) -> Text {
   if waiter.glass.after(0, own) is :spilled {
-    "Subject {subject} spilled, unassisted."
+    "Subject {subject} spilled. Carpet wet."
   } else {
     "Subject {other}'s ripple took Subject {subject}'s water over the rim."
   }

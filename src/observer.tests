@@ -27,7 +27,7 @@ test "each pause of his sets another glass" {
 
 test "a spill is blamed on whoever caused it" {
   alone = observed([(:faster, :hold), (:hold, :hold), (:faster, :hold), (:hold, :hold)])
-  expect alone[2].contains("Subject A spilled, unassisted.")
+  expect alone[2].contains("Subject A spilled. Carpet wet.")
   expect alone[3].contains("Subject A refilled.")
   expect alone[3].contains("Subject A's ripple took Subject B's water over the rim.")
 }

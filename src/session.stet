@@ -21,7 +21,7 @@ const rules = """
   Past +3 or -3 the glass spills, and you lose a turn refilling it.
 
   "To go" is the fewest turns left if nothing more is spilled. The doors are
-  equally far, so to win you'll have to upset him.
+  equally far, so time your lurches to calm your water and upset his.
   """
 
 type Command = move(Move) | blank | again | help | quit | unknown
@@ -130,7 +130,8 @@ fn Session.screen(self) -> List<Text> {
   }
 
   heading = "Room {@room.number()} of {Room.all.size}, {@room.title}, turn {@turns_played + 1}"
-  board.room_lines(@course, @race, heading) + board.choice_lines(@course, @race) + [@prompt()]
+  picture = board.room_lines(@course, @race, heading)
+  picture + [""] + board.choice_lines(@course, @race) + [@prompt()]
 }
 
 fn verdict(outcome: Outcome, turns: Int) -> Text {
