@@ -1,5 +1,21 @@
 #!/bin/sh
-# Runs the built program, $PROGRAM.
+# Plays the built program, $PROGRAM. It runs in an empty folder.
 set -e
 
-"$PROGRAM" < /dev/null | grep -qi "the other waiter's glass"
+# Wins all six rooms, typing a letter on each line and Enter between rooms.
+for moves in frlfshhlr frlfsfshlrl lfrfrflffhl frlhhfrsflhl flhrhlrhfhsr frlfslrfhrsf; do
+  echo "$moves" | fold -w 1
+  echo
+done | "$PROGRAM" > won
+test "$(grep -c 'You win\.$' won)" = 6
+grep -q 'In a different hand' won
+test -z "$(awk 'length > 80' won)"
+
+# A line of 10 MB that isn't UTF-8 is just not a move.
+{ head -c 10000000 /dev/zero | tr '\0' '\377'; printf '\nf\n'; } | "$PROGRAM" > long
+grep -q 'turn 2$' long
+
+# Hundreds of races in the room where he searches furthest, all lost by turning on the spot.
+awk 'BEGIN { for (i = 0; i < 2000; i++) print "l\nr\n" }' | "$PROGRAM" --room 6 > lost
+test "$(grep -c 'You lose\.$' lost)" -ge 200
+test "$(grep -c 'You win\.$' lost)" = 0
