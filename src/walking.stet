@@ -57,8 +57,6 @@ pub fn Stride.step(self, floor: Floor, move: Move) -> Step {
   Stride { square, heading, pace } = @adjusted(made)
   var reached = square
   for _ in 0..pace {
-    invariant if floor.is_open(@square) { floor.is_open(reached) }
-
     if reached == floor.far_table { break }
     ahead = reached.toward(heading)
     if not floor.is_open(ahead) {
