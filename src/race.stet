@@ -18,6 +18,13 @@ fn waiting_at(door: Square) -> Waiter {
 }
 
 pub fn Race.new(floor: Floor) -> Race {
+  // Each starts at his own door, and otherwise they start alike: still, level and with no ripple.
+  claim result.you.stride.square == floor.your_door and result.him.stride.square == floor.his_door
+  claim result.you.stride.heading == result.him.stride.heading
+  claim every waiter in [result.you, result.him] {
+    waiter.stride.pace == 0 and waiter.glass == :full(0) and waiter.sent == 0
+  }
+
   Race { you: waiting_at(floor.your_door), him: waiting_at(floor.his_door) }
 }
 
@@ -44,6 +51,11 @@ pub fn Race.forecast(self, floor: Floor, move: Move) -> Waiter {
 
 // The race as he sees it.
 pub fn Race.swapped(self) -> Race { Race { you: @him, him: @you } }
+
+// The forecast that you're shown for his move is what happens to him, whichever move you make.
+pub proof fn his_forecast_holds(race: Race, floor: Floor, yours: Move, his: Move) {
+  claim race.swapped().forecast(floor, his) == race.after(floor, yours, his).him
+}
 
 pub fn Waiter.has_finished(self, floor: Floor) -> Bool {
   @stride.square == floor.far_table and @glass is :full(_)
@@ -82,6 +94,13 @@ pub proof fn ripples_arrive_a_turn_later(race: Race, floor: Floor, yours: Move, 
       :spilled => not -3 <= race.him.sent + you.sent - tilt <= 3
     }
   }
+}
+
+// Only a spill costs a turn. With a full glass you make your move now, even if it then spills.
+pub proof fn a_full_glass_costs_no_turn(race: Race, floor: Floor, yours: Move, his: Move) {
+  require race.you.glass is :full(_)
+
+  claim race.after(floor, yours, his).you.stride == race.you.stride.step(floor, yours).stride
 }
 
 // After one turn you have a full glass, which holds only his ripple, and all the pace you had.
