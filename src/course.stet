@@ -3,18 +3,81 @@ import ./floor { Floor, Heading, Square }
 import ./race { Waiter }
 import ./walking { Move, Stride, top_pace }
 
-pub type Course { pub readonly floor: Floor, distances: Map<Stride, Int> }
+type Distances = Map<Stride, Int>
 
-pub fn all_strides(floor: Floor) -> List<Stride> {
-  var strides = List<Stride>()
-  for y in 0..floor.height() {
-    for x in 0..floor.width() {
-      square = Square { x, y }
-      if not floor.is_open(square) { continue }
-      for heading in Heading.all {
-        for pace in 0..=top_pace { strides.push(Stride { square, heading, pace }) }
+pub type Course { pub readonly floor: Floor, distances: Distances }
+  claim can_be_walked(@floor, @distances)
+  claim every stride: Stride {
+    if stride.square == @floor.far_table { @distances.has(stride) }
+  }
+  claim has_no_shortcut(@floor, @distances, [])
+
+// This is opaque because the proofs here don't depend on how a waiter walks.
+spec fn moved(floor: Floor, stride: Stride, move: Move) -> Stride {
+  opaque
+  stride.step(floor, move).stride
+}
+
+spec fn has_move_to(floor: Floor, distances: Distances, stride: Stride, turns: Int) -> Bool {
+  any move in Move.all {
+    distances.get(moved(floor, stride, move)) is some(left) and left == turns
+  }
+}
+
+// No distance is too small. Only the far table is at 0, and from anywhere else a move gains a turn.
+spec fn can_be_walked(floor: Floor, distances: Distances) -> Bool {
+  every stride, turns in distances {
+    turns >= 0
+      and (turns == 0) == (stride.square == floor.far_table)
+      and (turns == 0 or has_move_to(floor, distances, stride, turns - 1))
+  }
+}
+
+// No distance is too large or missing, apart from those of the strides that are still to be
+// entered.
+spec fn has_no_shortcut(floor: Floor, distances: Distances, pending: [Stride]) -> Bool {
+  every stride: Stride {
+    every move: Move {
+      if floor.is_open(stride.square) and distances.get(moved(floor, stride, move)) is some(left) {
+        pending.has(stride) or (distances.get(stride) is some(turns) and turns <= left + 1)
       }
     }
+  }
+}
+
+pub fn all_strides(floor: Floor) -> List<Stride> {
+  claim every stride: Stride { result.has(stride) == floor.is_open(stride.square) }
+
+  var strides = List<Stride>()
+  for y in 0..floor.height() {
+    invariant every stride: Stride {
+      strides.has(stride) == (floor.is_open(stride.square) and stride.square.y < y)
+    }
+
+    for x in 0..floor.width() {
+      invariant every stride: Stride {
+        strides.has(stride)
+          == (floor.is_open(stride.square) and (stride.square.y, stride.square.x) < (y, x))
+      }
+
+      square = Square { x, y }
+      if floor.is_open(square) { strides.append(strides_on(square)) }
+    }
+  }
+
+  strides
+}
+
+fn strides_on(square: Square) -> List<Stride> {
+  claim every stride: Stride { result.has(stride) == (stride.square == square) }
+
+  var strides = List<Stride>()
+  for at, heading in Heading.all {
+    invariant every stride: Stride {
+      strides.has(stride) == (stride.square == square and Heading.all[..at].has(stride.heading))
+    }
+
+    for pace in 0..=top_pace { strides.push(Stride { square, heading, pace }) }
   }
 
   strides
@@ -27,22 +90,88 @@ pub fn Course.new(plan: Str) -> Course {
   var distances = Map<Stride, Int>(), turns = 0
   var ring = strides.filter(stride => stride.square == floor.far_table)
   while not ring.is_empty() {
-    for stride in ring { distances[stride] = turns }
-    turns += 1
-    ring = strides.filter(stride => {
+    invariant turns >= 0 and every _, known in distances { known < turns }
+    invariant can_be_walked(floor, distances) and has_no_shortcut(floor, distances, ring)
+    invariant every stride: Stride {
+      if stride.square == floor.far_table { distances.has(stride) or ring.has(stride) }
+    }
+
+    invariant every stride in ring {
       not distances.has(stride)
-        and Move.all.any(move => distances.has(stride.step(floor, move).stride))
-    })
+        and (turns == 0) == (stride.square == floor.far_table)
+        and (turns == 0 or has_move_to(floor, distances, stride, turns - 1))
+    }
+
+    invariant every stride in ring {
+      every move: Move {
+        if distances.get(moved(floor, stride, move)) is some(left) { left == turns - 1 }
+      }
+    }
+
+    enter_ring(edit distances, ring, turns)
+    turns += 1
+    ring = next_ring(floor, strides, distances)
   }
 
   Course { floor, distances }
 }
 
+fn enter_ring(edit distances: Distances, ring: [Stride], turns: Int) {
+  claim every stride: Stride {
+    distances.get(stride)
+      == if ring.has(stride) { some(turns) } else { (old distances).get(stride) }
+  }
+
+  for stride in ring { distances[stride] = turns }
+}
+
+// The strides that have no distance yet, and are one move from a stride that has.
+fn next_ring(floor: Floor, strides: [Stride], distances: Distances) -> List<Stride> {
+  claim every stride: Stride {
+    result.has(stride)
+      == (strides.has(stride)
+        and not distances.has(stride)
+        and any move in Move.all { distances.has(moved(floor, stride, move)) })
+  }
+
+  strides.filter(stride => {
+    not distances.has(stride)
+      and Move.all.any(move => distances.has(stride.step(floor, move).stride))
+  })
+}
+
 pub fn Course.distance(self, stride: Stride) -> Int {
+  // There's a way of just this length: follow the moves that each take one off it.
+  claim result >= 0 and (result == 0) == (stride.square == @floor.far_table)
+  claim result == 0 or any move in Move.all {
+    @distances.get(stride.step(@floor, move).stride) == result - 1
+  }
+
   @distances.get(stride) else panic("the far table can be reached from wherever a waiter can go")
+}
+
+spec fn walked(floor: Floor, stride: Stride, moves: [Move]) -> Stride {
+  first = moves.first() else return stride
+  walked(floor, moved(floor, stride, first), moves[1..])
+}
+
+// If any moves lead to the far table then the stride has a distance, and they take at least that
+// long.
+pub proof fn no_way_is_shorter(course: Course, stride: Stride, moves: [Move]) {
+  require course.floor.is_open(stride.square)
+  require walked(course.floor, stride, moves).square == course.floor.far_table
+
+  claim course.distances.get(stride) is some(turns) and turns <= moves.size
+
+  if moves.size > 0 {
+    no_way_is_shorter(course, moved(course.floor, stride, moves[0]), moves[1..])
+  }
 }
 
 // The fewest turns in which this waiter could finish, counting a refill that he owes.
 pub fn Course.turns_to_go(self, waiter: Waiter) -> Int {
+  claim (result == 0) == waiter.has_finished(@floor)
+  claim result - @distance(waiter.stride) == if waiter.glass is :full(_) { 0 } else { 1 }
+
   @distance(waiter.stride) + if waiter.glass is :spilled { 1 } else { 0 }
 }

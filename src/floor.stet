@@ -10,15 +10,21 @@ pub table Heading | dx: Int | dy: Int | left: Heading | right: Heading {
   west            | -1      | 0       | :south        | :north
 }
 
-pub fn Square.toward(self, heading: Heading) -> Square {
-  Square { x: @x + heading.dx, y: @y + heading.dy }
-}
-
 pub type Floor {
   rows: List<Text>,
   pub readonly your_door: Square,
   pub readonly his_door: Square,
   pub readonly far_table: Square,
+}
+  claim @rows.size > 0 and every row in @rows { row.size == @rows[0].size }
+  claim is_carpet(@rows, @your_door)
+    and is_carpet(@rows, @his_door)
+    and is_carpet(@rows, @far_table)
+
+spec fn is_carpet(rows: [Text], square: Square) -> Bool {
+  0 <= square.y < rows.size
+    and 0 <= square.x < rows[square.y].size
+    and rows[square.y][square.x] != '#'
 }
 
 // A plan has a line for each row, with # for a table, A and B for the doors, * for the far table
@@ -36,6 +42,9 @@ pub fn Floor.new(plan: Str) -> Floor {
 }
 
 fn find_mark(rows: [Text], mark: u8) -> Square {
+  claim 0 <= result.y < rows.size and 0 <= result.x < rows[result.y].size
+  claim rows[result.y][result.x] == mark
+
   for y, row in rows {
     if row.find(mark) is some(x) { return Square { x, y } }
   }
@@ -48,7 +57,16 @@ pub fn Floor.height(self) -> Int { @rows.size }
 
 // Whether a waiter may stand here, which he can't on a table or beyond a wall.
 pub fn Floor.is_open(self, square: Square) -> Bool {
+  claim result == is_carpet(@rows, square)
+  claim if result { 0 <= square.x < @width() and 0 <= square.y < @height() }
+
   @rows.get(square.y) is some(row) and row.get(square.x) is some(mark) and mark != '#'
+}
+
+// The next square in that direction, if it's open.
+pub fn Floor.way_ahead(self, from: Square, heading: Heading) -> Square? {
+  ahead = Square { x: try from.x.checked_add(heading.dx), y: try from.y.checked_add(heading.dy) }
+  if @is_open(ahead) { ahead } else { none }
 }
 
 test "a plan gives the doors, the far table and the open squares" {

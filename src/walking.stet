@@ -86,6 +86,8 @@ spec fn is_ahead(from: Square, heading: Heading, squares: Int, to: Square) -> Bo
 // Changes pace or direction, and then walks at the new pace, but never past the far table.
 // A move that the stride doesn't allow changes nothing, so it counts as holding.
 pub fn Stride.step(self, floor: Floor, move: Move) -> Step {
+  claim never panics
+
   // Any change rocks the water, and nothing else does, short of walking into the furniture.
   claim (result.ripple != 0)
     == (result.stride.pace != @pace or result.stride.heading != @heading or result.is_bump)
@@ -121,13 +123,10 @@ pub fn Stride.step(self, floor: Floor, move: Move) -> Step {
   var reached = square
   for _ in 0..pace {
     if reached == floor.far_table { break }
-    ahead = reached.toward(heading)
-    if not floor.is_open(ahead) {
+    reached = floor.way_ahead(reached, heading) else {
       stopped = Stride { square: reached, heading, pace: 0 }
       return Step { stride: stopped, ripple: bump_ripple, is_bump: true }
     }
-
-    reached = ahead
   }
 
   Step { stride: Stride { square: reached, heading, pace }, ripple: made.ripple, is_bump: false }
