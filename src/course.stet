@@ -3,7 +3,7 @@ import ./floor { Floor, Heading, Square }
 import ./race { Waiter }
 import ./walking { Move, Stride, top_pace }
 
-type Distances = Map<Stride, Int>
+type Distances = Map<Stride, Size>
 
 pub type Course { pub readonly floor: Floor, distances: Distances }
   claim can_be_walked(@floor, @distances)
@@ -19,6 +19,7 @@ spec fn moved(floor: Floor, stride: Stride, move: Move) -> Stride {
 }
 
 spec fn has_move_to(floor: Floor, distances: Distances, stride: Stride, turns: Int) -> Bool {
+  opaque
   any move in Move.all {
     distances.get(moved(floor, stride, move)) is some(left) and left == turns
   }
@@ -87,7 +88,7 @@ fn strides_on(square: Square) -> List<Stride> {
 pub fn Course.new(plan: Str) -> Course {
   floor = Floor.new(plan)
   strides = all_strides(floor)
-  var distances = Map<Stride, Int>(), turns = 0
+  var distances = Distances(), turns = 0
   var ring = strides.filter(stride => stride.square == floor.far_table)
   while not ring.is_empty() {
     invariant turns >= 0 and every _, known in distances { known < turns }
@@ -108,7 +109,9 @@ pub fn Course.new(plan: Str) -> Course {
       }
     }
 
+    spec inner = distances
     enter_ring(edit distances, ring, turns)
+    proof moves_are_kept(floor, inner, distances)
     turns += 1
     ring = next_ring(floor, strides, distances)
   }
@@ -116,13 +119,23 @@ pub fn Course.new(plan: Str) -> Course {
   Course { floor, distances }
 }
 
-fn enter_ring(edit distances: Distances, ring: [Stride], turns: Int) {
+fn enter_ring(edit distances: Distances, ring: [Stride], turns: Size) {
   claim every stride: Stride {
     distances.get(stride)
       == if ring.has(stride) { some(turns) } else { (old distances).get(stride) }
   }
 
   for stride in ring { distances[stride] = turns }
+}
+
+proof fn moves_are_kept(floor: Floor, fewer: Distances, more: Distances) {
+  require every stride, turns in fewer { more.get(stride) == turns }
+
+  claim every stride: Stride {
+    every turns: Int {
+      if has_move_to(floor, fewer, stride, turns) { has_move_to(floor, more, stride, turns) }
+    }
+  }
 }
 
 // The strides that have no distance yet, and are one move from a stride that has.
@@ -168,10 +181,15 @@ pub proof fn no_way_is_shorter(course: Course, stride: Stride, moves: [Move]) {
   }
 }
 
+// What turns_to_go gives, for claims. It has a value even for a stride that's cut off.
+pub spec fn Course.turns_left(self, waiter: Waiter) -> Int {
+  (@distances.get(waiter.stride) else 0) + if waiter.glass is :full(_) { 0 } else { 1 }
+}
+
 // The fewest turns in which this waiter could finish, counting a refill that he owes.
 pub fn Course.turns_to_go(self, waiter: Waiter) -> Int {
   claim (result == 0) == waiter.has_finished(@floor)
-  claim result - @distance(waiter.stride) == if waiter.glass is :full(_) { 0 } else { 1 }
+  claim result == @turns_left(waiter)
 
   @distance(waiter.stride) + if waiter.glass is :spilled { 1 } else { 0 }
 }

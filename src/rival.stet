@@ -1,5 +1,7 @@
 // How the other waiter chooses. He sees only what you see, and assumes that on each turn to come
 // you'll make the move that's worst for him.
+part full_search
+
 import ./course { Course }
 import ./race { Race, Waiter }
 import ./walking { Move }
@@ -12,6 +14,14 @@ pub const patience = 30
 pub type Foresight = Int where it >= 1
 
 pub fn choose(course: Course, race: Race, foresight: Foresight, turns_played: Int) -> Move {
+  claim terminates
+  claim if turns_played < 30 {
+    every move: Move {
+      full_lead_after(course, race, move, foresight)
+        <= full_lead_after(course, race, result, foresight)
+    }
+  }
+
   var moves = options(race.him)
   if turns_played >= patience and race.him.glass is :full(_) {
     moves.retain(move => brings_nearer(course, race.him, move))
@@ -24,6 +34,7 @@ pub fn choose(course: Course, race: Race, foresight: Foresight, turns_played: In
     (-lead, course.turns_to_go(next), if next.glass is :full(tilt) { tilt.abs() } else { 0 })
   })
 
+  proof every_move_has_an_option(course, race, foresight)
   best else panic("until he has finished, some move brings him nearer")
 }
 
@@ -37,34 +48,54 @@ fn brings_nearer(course: Course, waiter: Waiter, move: Move) -> Bool {
   course.distance(waiter.stride.step(course.floor, move).stride) < course.distance(waiter.stride)
 }
 
-// The lead, in turns, that he can be sure of having `depth` turns from now. This is alpha-beta
-// search: the answer is exact if it's between `low` and `high`, and otherwise only says which side.
-fn assured_lead(course: Course, race: Race, depth: Int, low: Int, high: Int) -> Int {
-  if depth == 0 or race.outcome(course.floor) is not none {
-    return course.turns_to_go(race.you) - course.turns_to_go(race.him)
-  }
-
-  var best = low
-  for move in Move.all {
-    if best >= high { break }
-    if is_option(race.him, move) {
-      best = max(best, lead_after(course, race, move, depth, best, high))
-    }
-  }
-
-  best
-}
-
-// The same, once he has settled on his next move.
+// The lead, in turns, that he can be sure of having `depth` turns from now if he makes this move.
+// This is alpha-beta search: the answer is exact if it's between `low` and `high`, and otherwise
+// only says which side.
 fn lead_after(course: Course, race: Race, his_move: Move, depth: Int, low: Int, high: Int) -> Int {
+  proved require depth >= 1 and low < high
+  decreases depth
+  spec exact = full_lead_after(course, race, his_move, depth)
+  claim min(max(result, low), high) == min(max(exact, low), high)
+
   var worst = high
-  for move in Move.all {
-    if worst <= low { break }
-    if is_option(race.you, move) {
-      next = race.after(course.floor, move, his_move)
-      worst = min(worst, assured_lead(course, next, depth - 1, low, worst))
+  for at, yours in Move.all {
+    invariant min(exact, high) <= max(worst, low) and worst <= high
+    invariant every tried in Move.all[..at] {
+      if is_option(race.you, tried) {
+        worst <= max(full_lead(course, played(course, race, tried, his_move), depth - 1), low)
+      }
     }
+
+    if worst <= low { break }
+    if not is_option(race.you, yours) { continue }
+    next = race.after(course.floor, yours, his_move)
+    prove next == played(course, race, yours, his_move)
+    prove exact <= full_lead(course, next, depth - 1)
+    if depth <= 1 or next.outcome(course.floor) is not none {
+      worst = min(worst, course.turns_to_go(next.you) - course.turns_to_go(next.him))
+      continue
+    }
+
+    var best = low
+    for reply_at, reply in Move.all {
+      invariant low <= best and min(best, worst) <= max(full_lead(course, next, depth - 1), low)
+      invariant every tried in Move.all[..reply_at] {
+        if is_option(next.him, tried) {
+          min(full_lead_after(course, next, tried, depth - 1), worst) <= best
+        }
+      }
+
+      if best >= worst { break }
+      if is_option(next.him, reply) {
+        best = max(best, lead_after(course, next, reply, depth - 1, best, worst))
+      }
+    }
+
+    proof his_options_are_enough(course, next, depth - 1)
+    prove min(best, worst) == min(max(full_lead(course, next, depth - 1), low), worst)
+    worst = min(worst, best)
   }
 
+  proof your_options_are_enough(course, race, his_move, depth)
   worst
 }

@@ -1,3 +1,5 @@
+import ./rooms { Room }
+
 const plan = """
   A..#.....
   .#...#.#.
@@ -30,6 +32,54 @@ test "his choice is as good as any that a full search finds" (opening: List<(Mov
     chosen = choose(course, race, foresight, 0)
     best = Move.all.map(move => plain_lead(course, race, move, foresight)).max()
     expect best == plain_lead(course, race, chosen, foresight)
+  }
+}
+
+// The same plain search, but it remembers each position, which makes six turns affordable.
+fn remembered_lead(
+  course: Course,
+  race: Race,
+  his_move: Move,
+  depth: Int,
+  edit known: Map<(Race, Int), Int>,
+) -> Int {
+  var worst = Int.max_value()
+  for yours in Move.all {
+    next = race.after(course.floor, yours, his_move)
+    if depth == 1 or next.outcome(course.floor) is not none {
+      worst = min(worst, course.turns_to_go(next.you) - course.turns_to_go(next.him))
+      continue
+    }
+
+    if not known.has((next, depth)) {
+      var best = Int.min_value()
+      for his in Move.all {
+        best = max(best, remembered_lead(course, next, his, depth - 1, edit known))
+      }
+
+      known[(next, depth)] = best
+    }
+
+    worst = min(worst, known[(next, depth)])
+  }
+
+  worst
+}
+
+test "in each room he looks just as far as its number, and chooses as a full search would" {
+  room = each(Room.all)
+  course = Course.new(room.plan)
+  var race = Race.new(course.floor), known = Map<(Race, Int), Int>()
+  for turn, yours in [Move.faster, :right, :left] {
+    var leads = List<Int>()
+    for move in Move.all {
+      leads.push(remembered_lead(course, race, move, room.number(), edit known))
+    }
+
+    chosen = choose(course, race, room.foresight, turn)
+    expect leads.max() == leads[Int(chosen)]
+    expect lead_after(course, race, chosen, room.foresight, -99, 99) == leads[Int(chosen)]
+    race = race.after(course.floor, yours, chosen)
   }
 }
 

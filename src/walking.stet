@@ -119,15 +119,22 @@ pub fn Stride.step(self, floor: Floor, move: Move) -> Step {
   claim if @square == floor.far_table { gone == 0 }
 
   made: Move = if @allows(move) { move } else { :hold }
-  Stride { square, heading, pace } = @adjusted(made)
-  var reached = square
-  for _ in 0..pace {
+  @adjusted(made).walk(floor, made.ripple)
+}
+
+fn Stride.walk(self, floor: Floor, ripple: Ripple) -> Step {
+  var reached = @square
+  for _ in 0..@pace {
     if reached == floor.far_table { break }
-    reached = floor.way_ahead(reached, heading) else {
-      stopped = Stride { square: reached, heading, pace: 0 }
+    reached = floor.way_ahead(reached, @heading) else {
+      stopped = Stride { ..self, square: reached, pace: 0 }
       return Step { stride: stopped, ripple: bump_ripple, is_bump: true }
     }
   }
 
-  Step { stride: Stride { square: reached, heading, pace }, ripple: made.ripple, is_bump: false }
+  Step { stride: Stride { ..self, square: reached }, ripple, is_bump: false }
+}
+
+pub proof fn a_refused_move_holds(stride: Stride, floor: Floor, move: Move) {
+  claim stride.allows(move) or stride.step(floor, move) == stride.step(floor, :hold)
 }
