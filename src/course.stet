@@ -2,6 +2,7 @@
 import ./floor { Floor, Heading, Square }
 import ./race { Waiter }
 import ./walking { Move, Stride, top_pace }
+import ./water { Ripple }
 
 type Distances = Map<Stride, Size>
 
@@ -154,13 +155,19 @@ fn next_ring(floor: Floor, strides: [Stride], distances: Distances) -> List<Stri
 }
 
 pub fn Course.distance(self, stride: Stride) -> Int {
-  // There's a way of just this length: follow the moves that each take one off it.
+  claim result == @known_distance(stride)
   claim result >= 0 and (result == 0) == (stride.square == @floor.far_table)
-  claim result == 0 or any move in Move.all {
-    @distances.get(stride.step(@floor, move).stride) == result - 1
-  }
 
   @distances.get(stride) else panic("the far table can be reached from wherever a waiter can go")
+}
+
+// So there's a way that takes just as long as the distance says.
+pub proof fn some_move_is_nearer(course: Course, stride: Stride) {
+  claim if course.distances.get(stride) is some(turns) and turns > 0 {
+    any move in Move.all {
+      course.distances.get(stride.step(course.floor, move).stride) == turns - 1
+    }
+  }
 }
 
 spec fn walked(floor: Floor, stride: Stride, moves: [Move]) -> Stride {
@@ -181,9 +188,11 @@ pub proof fn no_way_is_shorter(course: Course, stride: Stride, moves: [Move]) {
   }
 }
 
-// What turns_to_go gives, for claims. It has a value even for a stride that's cut off.
+// These two are for claims, so they have a value even for a stride that's cut off.
+pub spec fn Course.known_distance(self, stride: Stride) -> Int { @distances.get(stride) else 0 }
+
 pub spec fn Course.turns_left(self, waiter: Waiter) -> Int {
-  (@distances.get(waiter.stride) else 0) + if waiter.glass is :full(_) { 0 } else { 1 }
+  @known_distance(waiter.stride) + if waiter.glass is :full(_) { 0 } else { 1 }
 }
 
 // The fewest turns in which this waiter could finish, counting a refill that he owes.
@@ -192,4 +201,32 @@ pub fn Course.turns_to_go(self, waiter: Waiter) -> Int {
   claim result == @turns_left(waiter)
 
   @distance(waiter.stride) + if waiter.glass is :spilled { 1 } else { 0 }
+}
+
+// The largest distance in the room.
+pub fn Course.farthest(self) -> Int {
+  claim every stride: Stride { @known_distance(stride) <= result }
+
+  @distances.values().max() else 0
+}
+
+// How long a waiter takes by the shortest way if he spills at every move.
+pub spec fn Course.turns_at_worst(self, waiter: Waiter) -> Int {
+  @known_distance(waiter.stride) + @turns_left(waiter)
+}
+
+// Whatever ripples he's sent, a waiter who heads for the far table uses up turns_at_worst.
+pub proof fn ripples_cannot_hold_anyone_back(
+  course: Course,
+  waiter: Waiter,
+  move: Move,
+  incoming: Ripple,
+) {
+  require waiter.glass is :spilled
+    or course.known_distance(waiter.stride.step(course.floor, move).stride)
+      < course.known_distance(waiter.stride)
+
+  claim 0
+    <= course.turns_at_worst(waiter.after(course.floor, move, incoming))
+    < course.turns_at_worst(waiter)
 }

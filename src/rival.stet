@@ -2,7 +2,7 @@
 // you'll make the move that's worst for him.
 part full_search
 
-import ./course { Course }
+import ./course { Course, ripples_cannot_hold_anyone_back, some_move_is_nearer }
 import ./race { Race, Waiter }
 import ./walking { Move }
 
@@ -14,18 +14,23 @@ pub const patience = 30
 pub type Foresight = Int where it >= 1
 
 pub fn choose(course: Course, race: Race, foresight: Foresight, turns_played: Int) -> Move {
+  proved require race.outcome(course.floor) is none
   claim terminates
-  claim if turns_played < 30 {
-    every move: Move {
+
+  // No move that he would consider is better, by a full search. For 30 turns that's every move.
+  claim every move: Move {
+    if turns_played < 30 or is_nearer(course, race.him, move) {
       full_lead_after(course, race, move, foresight)
         <= full_lead_after(course, race, result, foresight)
     }
   }
 
-  var moves = options(race.him)
-  if turns_played >= patience and race.him.glass is :full(_) {
-    moves.retain(move => brings_nearer(course, race.him, move))
+  claim if turns_played >= 30 {
+    course.turns_at_worst(race.him.after(course.floor, result, race.you.sent))
+      < course.turns_at_worst(race.him)
   }
+
+  moves = candidates(course, race.him, turns_played)
 
   // Among moves that are equally safe he prefers to get on, and then to have calm water.
   best = moves.min_by(move => {
@@ -35,17 +40,76 @@ pub fn choose(course: Course, race: Race, foresight: Foresight, turns_played: In
   })
 
   proof every_move_has_an_option(course, race, foresight)
-  best else panic("until he has finished, some move brings him nearer")
+  chosen = best else panic("until he has finished, some move brings him nearer")
+  prove if turns_played >= 30 {
+    course.turns_at_worst(race.him.after(course.floor, chosen, race.you.sent))
+      < course.turns_at_worst(race.him)
+  } by {
+    ripples_cannot_hold_anyone_back(course, race.him, chosen, race.you.sent)
+  }
+
+  chosen
 }
 
-fn options(waiter: Waiter) -> List<Move> { Move.all.filter(move => is_option(waiter, move)) }
+fn candidates(course: Course, him: Waiter, turns_played: Int) -> List<Move> {
+  proved require not him.has_finished(course.floor)
+  claim not result.is_empty()
+  claim every move: Move {
+    result.has(move)
+      == (is_option(him, move)
+        and (turns_played < 30 or him.glass is :spilled or is_nearer(course, him, move)))
+  }
+
+  is_hurrying = turns_played >= patience and him.glass is :full(_)
+  var moves = List<Move>()
+  for at, move in Move.all {
+    invariant every kept: Move {
+      moves.has(kept)
+        == (Move.all[..at].has(kept)
+          and is_option(him, kept)
+          and (not is_hurrying or is_nearer(course, him, kept)))
+    }
+
+    invariant if is_hurrying and at > 0 { course.known_distance(him.stride) > 0 }
+
+    if is_option(him, move) and (not is_hurrying or brings_nearer(course, him, move)) {
+      moves.push(move)
+    }
+  }
+
+  prove is_hurrying or moves.has(:hold)
+  proof some_option_is_nearer(course, him)
+  moves
+}
+
+proof fn some_option_is_nearer(course: Course, him: Waiter) {
+  claim if him.glass is :full(_) and course.known_distance(him.stride) > 0 {
+    any move in Move.all { is_option(him, move) and is_nearer(course, him, move) }
+  }
+
+  some_move_is_nearer(course, him.stride)
+  prove every move: Move {
+    him.stride.allows(move) or is_nearer(course, him, move) == is_nearer(course, him, :hold)
+  } by {
+    walking.a_refused_move_holds(him.stride, course.floor, move)
+  }
+}
 
 fn is_option(waiter: Waiter, move: Move) -> Bool {
   if waiter.glass is :spilled { move == :hold } else { waiter.stride.allows(move) }
 }
 
 fn brings_nearer(course: Course, waiter: Waiter, move: Move) -> Bool {
+  claim result == is_nearer(course, waiter, move)
+  claim course.known_distance(waiter.stride) > 0 or waiter.stride.square == course.floor.far_table
+
   course.distance(waiter.stride.step(course.floor, move).stride) < course.distance(waiter.stride)
+}
+
+spec fn is_nearer(course: Course, waiter: Waiter, move: Move) -> Bool {
+  opaque
+  course.known_distance(waiter.stride.step(course.floor, move).stride)
+    < course.known_distance(waiter.stride)
 }
 
 // The lead, in turns, that he can be sure of having `depth` turns from now if he makes this move.

@@ -3,12 +3,14 @@ import ./race { Outcome, Race }
 import ./rival
 import ./walking { Move }
 
+const longest_race = 57  // in turns, as README.md promises
+
 // Plays a room to its end, and returns the race as it stood before each turn and after the last.
 fn play(room: Room, your_move: fn(Course, Race) -> Move) -> List<Race> {
   course = Course.new(room.plan)
   var race = Race.new(course.floor), history = [race] + List<Race>()
   while race.outcome(course.floor) is none {
-    expect history.size <= 70
+    expect history.size <= longest_race
     yours: Move = if race.you.glass is :spilled { :hold } else { your_move(course, race) }
     his = rival.choose(course, race, room.foresight, history.size - 1)
     race = race.after(course.floor, yours, his)
@@ -66,6 +68,48 @@ test "he finishes even if you stand at the door and shake your glass" {
   room = each(Room.all)
   move = each(Move.hold, Move.left, Move.right)
   expect outcome(room, play(room, (_, _) => move)) == :he_won
+}
+
+test "no room is so large that the proved limit on a race is over 57 turns" {
+  expect 31 + 2 * Course.new(each(Room.all).plan).farthest() <= longest_race
+}
+
+// `play` fails if a race goes on too long.
+test "a race ends whatever moves you repeat" (room: Room, first: Move, rest: List<Move>) {
+  moves = [first] + rest
+  var at = -1
+  history = play(room, (_, _) => {
+    at += 1
+    moves[at % moves.size]
+  })
+
+  expect outcome(room, history) is not none
+}
+
+// You never finish, and pick the move that leaves him furthest back after his answer to it.
+fn stalling_move(course: Course, race: Race, foresight: Foresight) -> Move {
+  his = rival.choose(course, race, foresight, 0)
+  best = Move.all.max_by(yours => {
+    next = race.after(course.floor, yours, his)
+    if next.outcome(course.floor) is not none { return (-1, 0) }
+    answer = rival.choose(course, next, foresight, 0)
+    (
+      course.turns_to_go(next.swapped().forecast(course.floor, answer)),
+      -course.turns_to_go(next.you),
+    )
+  })
+
+  best else panic("no moves")
+}
+
+test "a race ends even if you know his moves, and play only to hold him up" {
+  set_time_limit(120s)
+  room = each(Room.all)
+  history = play(room, (course, race) => stalling_move(course, race, room.foresight))
+  expect outcome(room, history) == :he_won
+
+  // There this player outlasts his patience, so the test reaches the rule that ends a race.
+  if room == :unlisted_room { expect history.size > rival.patience + 1 }
 }
 
 test "in the later rooms he stops dead, though walking on would be quicker and spill nothing" {

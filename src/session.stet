@@ -49,6 +49,10 @@ pub type Session {
   observer: Observer,
   pub readonly is_over: Bool,
 }
+  // Every race ends, whatever you do. After 30 turns he walks in, and at worst spills all the way.
+  claim @turns_played <= 31 + 2 * @course.farthest()
+  claim @turns_played <= 30
+    or @turns_played + @course.turns_at_worst(@race.him) <= 31 + 2 * @course.farthest()
 
 pub fn Session.new(room: Room) -> Session {
   course = Course.new(room.plan)
@@ -91,6 +95,8 @@ fn Session.room_after(self, outcome: Outcome) -> Room {
 }
 
 fn Session.attempt(edit self, move: Move) -> List<Text> {
+  proved require @race.outcome(@course.floor) is none
+
   if not @race.you.stride.allows(move) {
     reason = if move == :faster { "You're already running." } else { "You're already still." }
     return [reason, @prompt()]
@@ -116,6 +122,9 @@ fn Session.attempt(edit self, move: Move) -> List<Text> {
 
 // Returns the observation of the turn.
 fn Session.play_turn(edit self, your_move: Move) -> List<Text> {
+  proved require @race.outcome(@course.floor) is none  // A race stops when someone has finished.
+  claim @turns_played == old @turns_played + 1
+
   his_move = rival.choose(@course, @race, @room.foresight, @turns_played)
   turn = Turn { before: @race, your_move, his_move }
   @race = @race.after(@course.floor, your_move, his_move)
