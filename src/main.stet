@@ -22,6 +22,8 @@ fn main() -> u8 {
   var session = Session.new(Room.all[options.room - 1]), input = io.stdin()
   print_lines(session.greet())
   while not session.is_over {
+    invariant session.is_over or session.can_be_asked()
+
     typed = input.read_line() catch e { return io.report(1, "glass: {e}") }
     line = typed else break
     print_lines(session.answer(line.utf8_lossy()))

@@ -49,23 +49,77 @@ pub type Session {
   observer: Observer,
   pub readonly is_over: Bool,
 }
+  claim identical(@course, Course.new(@room.plan))
+
   // Every race ends, whatever you do. After 30 turns he walks in, and at worst spills all the way.
   claim @turns_played <= 31 + 2 * @course.farthest()
   claim @turns_played <= 30
     or @turns_played + @course.turns_at_worst(@race.him) <= 31 + 2 * @course.farthest()
 
+spec fn Session.is_at_start_of(self, room: Room) -> Bool {
+  @room == room and @race == Race.new(@course.floor) and @turns_played == 0 and @can_be_asked()
+}
+
+spec fn Session.stands_as(self, before: Session) -> Bool {
+  @room == before.room and @race == before.race and @turns_played == before.turns_played
+}
+
+// The move did what its forecast said. If that was a spill it took one more turn, which refilled
+// the glass, unless he had finished by then.
+spec fn Session.has_made(self, move: Move, before: Session) -> Bool {
+  shown = before.race.forecast(before.course.floor, move)
+  turns = @turns_played - before.turns_played
+  if @room != before.room { return false }
+  if shown.glass is :full(_) { return turns == 1 and @race.you == shown }
+
+  @race.you.stride == shown.stride and match @race.you.glass {
+    :full(_) => turns == 2 and @race.you.sent == 0
+    :spilled => turns == 1 and @race.outcome(@course.floor) == :he_won
+  }
+}
+
+spec fn Session.has_won_the_last_room(self) -> Bool {
+  @room == :unlisted_room and @race.outcome(@course.floor) == :you_won
+}
+
+// The game goes on, and you aren't being asked for a move on a turn that you spend refilling.
+pub spec fn Session.can_be_asked(self) -> Bool {
+  not @is_over
+    and not @has_won_the_last_room()
+    and (@race.you.glass is :full(_) or @race.outcome(@course.floor) is not none)
+}
+
 pub fn Session.new(room: Room) -> Session {
+  claim result.is_at_start_of(room)
+
   course = Course.new(room.plan)
   race = Race.new(course.floor)
   Session { room, course, race, turns_played: 0, observer: Observer.new(), is_over: false }
 }
 
 pub fn Session.greet(edit self) -> List<Text> {
+  claim @is_at_start_of(old @room)
+
   title: List<Text> = ["THE OTHER WAITER'S GLASS", ""]
   title + rules_lines() + @enter(@room)
 }
 
 pub fn Session.answer(edit self, line: Str) -> List<Text> {
+  proved require @can_be_asked()
+  claim @is_over or @can_be_asked()
+
+  spec before = old self
+  spec ended = before.race.outcome(before.course.floor)
+  spec command = parse(line)
+  claim @is_over == (command == :quit or @has_won_the_last_room())
+  claim match command {
+    :move(move) if ended is none and before.race.you.stride.allows(move) => @has_made(move, before)
+    :blank if ended == :you_won => @is_at_start_of(@room) and Int(@room) == Int(before.room) + 1
+    :blank if ended is not none => @is_at_start_of(before.room)
+    :again => @is_at_start_of(before.room)
+    else => @stands_as(before)
+  }
+
   outcome = @race.outcome(@course.floor)
   match parse(line) {
     :quit => {
@@ -74,7 +128,7 @@ pub fn Session.answer(edit self, line: Str) -> List<Text> {
     }
     :help => rules_lines() + [""] + @screen()
     :again => @enter(@room)
-    :blank if outcome is some(ended) => @enter(@room_after(ended))
+    :blank if outcome is some(last) => @enter(@room_after(last))
     :move(move) if outcome is none => @attempt(move)
     :move(_) | :blank | :unknown => [@prompt()]
   }
@@ -83,6 +137,8 @@ pub fn Session.answer(edit self, line: Str) -> List<Text> {
 fn rules_lines() -> List<Text> { rules.lines().map(line => "{line}") }
 
 fn Session.enter(edit self, room: Room) -> List<Text> {
+  claim @is_at_start_of(room)
+
   self = Session { ..Session.new(room), observer: @observer }
   var lines: List<Text> = [""]
   lines.append(@observer.note_start(room))
@@ -95,7 +151,13 @@ fn Session.room_after(self, outcome: Outcome) -> Room {
 }
 
 fn Session.attempt(edit self, move: Move) -> List<Text> {
-  proved require @race.outcome(@course.floor) is none
+  proved require @can_be_asked() and @race.outcome(@course.floor) is none
+  claim identical(@course, old @course) and @is_over == @has_won_the_last_room()
+  claim if (old @race).you.stride.allows(move) {
+    @has_made(move, old self)
+  } else {
+    @stands_as(old self)
+  }
 
   if not @race.you.stride.allows(move) {
     reason = if move == :faster { "You're already running." } else { "You're already still." }
@@ -124,6 +186,10 @@ fn Session.attempt(edit self, move: Move) -> List<Text> {
 fn Session.play_turn(edit self, your_move: Move) -> List<Text> {
   proved require @race.outcome(@course.floor) is none  // A race stops when someone has finished.
   claim @turns_played == old @turns_played + 1
+
+  // His move comes from the race as it stood, and not from your move, and room N's looks N ahead.
+  spec his = rival.choose(old @course, old @race, Int(old @room) + 1, old @turns_played)
+  claim @race == (old @race).after(@course.floor, your_move, his)
 
   his_move = rival.choose(@course, @race, @room.foresight, @turns_played)
   turn = Turn { before: @race, your_move, his_move }

@@ -1,3 +1,6 @@
+import ./walking { bump_ripple }
+import ./water { rim }
+
 // Types each letter as a line, and returns the answer to the last.
 fn Session.type_keys(edit self, keys: Str) -> Text {
   var answer = ""
@@ -8,6 +11,20 @@ fn Session.type_keys(edit self, keys: Str) -> Text {
 test "a move is its letter or its name, in either case" {
   expect parse(each("f", "F", "faster", "  Faster\t")) == :move(:faster)
   expect parse(each("ff", "fast", "f h", "é")) == :unknown
+}
+
+test parse {
+  "h"      => :move(:hold)
+  "l"      => :move(:left)
+  "r"      => :move(:right)
+  "s"      => :move(:slower)
+  "slower" => :move(:slower)
+  " "      => :blank
+  "again"  => :again
+  "help"   => :help
+  "?"      => :help
+  "quit"   => :quit
+  "q"      => :quit
 }
 
 test "a line that isn't a possible move costs no turn" {
@@ -29,6 +46,39 @@ test "a loss leads to the same room" {
   expect session.type_keys("h".repeat(30)).contains("try this room again")
   expect session.race.outcome(session.course.floor) == :he_won
   expect session.answer("").join("\n").contains("Palm Court, turn 1")
+}
+
+test "a dead heat is nobody's win, and leads to the same room" {
+  var session = Session.new(:grill_room)
+  expect session.type_keys("lfrfrslffhl").contains("together")
+  expect session.screen().last_items(2).join("\n") == """
+    You reach the far table together, in 12 turns. Nobody wins.
+    Press Enter to try this room again, or type quit.
+    """
+  expect session.answer("").join("\n").contains("Grill Room, turn 1")
+}
+
+test "the verdict names the winner, and counts the turns" {
+  var won = Session.new(:breakfast_room), lost = Session.new(:breakfast_room)
+  expect won.type_keys("frlfshhlr").contains("You reach the far table first, in 9 turns. You win.")
+  _ = lost.type_keys("h".repeat(30))
+  expect lost.screen().has("He reaches the far table first, in 8 turns. You lose.")
+}
+
+test "a change of pace that can't be made is refused with its reason, and isn't offered" {
+  var session = Session.new(:breakfast_room)
+  expect session.type_keys("s")
+    == "You're already still.\nYour move? Type h, f, l, r, or help, again or quit."
+  expect session.type_keys("frlff")
+    == "You're already running.\nYour move? Type h, l, r, s, or help, again or quit."
+}
+
+test "the rules on the first screen give the numbers that the game uses" {
+  move = each(Move.all)
+  sign = if move.ripple > 0 { "+" } else { "" }
+  expect rules.contains("{move.key()} {move.name} {sign}{move.ripple}")
+  expect rules.contains("the ripple is +{bump_ripple} instead")
+  expect rules.contains("Past +{rim} or -{rim} the glass spills")
 }
 
 test "again starts the room afresh" {
