@@ -1,3 +1,7 @@
+import ./course { all_strides }
+import ./reading { read_map, read_screen }
+import ./rooms { Room }
+
 const plan = """
   A....#.
   ..#...*
@@ -41,4 +45,94 @@ test "each move that can be made is shown with its sum" {
 test "waiters who share a square are both drawn" {
   course = Course.new("AB.*")
   expect map_lines(course.floor, played(course, [(:faster, :hold)]))[1] == "| . A&B . [*]|"
+}
+
+test "a waiter who is refilling is shown so, with the ripple that will land in his fresh glass" {
+  course = Course.new(plan)
+  race = played(course, [(:faster, :left), (:faster, :faster), (:right, :left)])
+  expect (room_lines(course, race, "Turn 4") + choice_lines(course, race)).join("\n") == """
+    +---------------------+  Turn 4
+    | .  .  .  .  . [o] . |  You (A) running south, 3 turns to go
+    |<B  . [o] .  .  . [*]|    back [ . . . | . . . ] forward  0
+    | .  .  .  Av .  .  . |    his ripple of +3 lands this turn
+    +---------------------+
+                             Him (B) facing west, 8 turns to go
+                               spilled, and refilling this turn
+                               your ripple of +1 lands this turn
+       move    takes you          swing  his  own   water     to go
+    h  hold    nowhere, bump          0   +3   +3 = +6 SPILL      5
+    l  left    2 east                 0   +3   -1 = +2            2
+    r  right   2 west                 0   +3   +1 = +4 SPILL      7
+    s  slower  nowhere, bump          0   +3   +3 = +6 SPILL      5
+    He can't move this turn.
+    """
+}
+
+// A waiter anywhere in a room. `place` picks one of its strides.
+data Placed { place: u16, glass: Glass, sent: Ripple }
+
+fn placed(course: Course, you: Placed, him: Placed) -> Race {
+  strides = all_strides(course.floor)
+  waiters = [you, him].map(waiter => {
+    Waiter {
+      stride: strides[Int(waiter.place) % strides.size],
+      glass: waiter.glass,
+      sent: waiter.sent,
+    }
+  })
+
+  Race { you: waiters[0], him: waiters[1] }
+}
+
+fn expect_reads_back(course: Course, race: Race) {
+  lines = room_lines(course, race, "Turn 1")
+  screen = read_screen(lines)
+  expect screen.race == race
+  expect screen.your_turns_to_go == course.turns_to_go(race.you)
+  expect screen.his_turns_to_go == course.turns_to_go(race.him)
+  expect lines.all(line => line.size <= 80)
+}
+
+test "the whole position can be read back from the screen" (room: Room, you: Placed, him: Placed) {
+  course = Course.new(room.plan)
+  expect_reads_back(course, placed(course, you, him))
+}
+
+test "every glass is shown with every ripple that could be on its way to it" {
+  course = Course.new(plan)
+  start = Race.new(course.floor)
+  glass =
+    each(Glass.spilled, :full(-3), :full(-2), :full(-1), :full(0), :full(1), :full(2), :full(3))
+  race = Race {
+    you: Waiter { ..start.you, glass },
+    him: Waiter { ..start.him, sent: Ripple(each(-3..=3)) },
+  }
+
+  expect_reads_back(course, race)
+  expect_reads_back(course, race.swapped())
+}
+
+test "each room is drawn as its plan says, and blocks just its tables and what's past its walls" {
+  room = each(Room.all)
+  floor = Floor.new(room.plan)
+  rows = room.plan.lines()
+  drawn = rows.map(
+    row => row.char_list()
+      .map(mark => match mark {
+        '#' => "[o]"
+        '*' => "[*]"
+        'A' => " A>"
+        'B' => " B>"
+        else => " . "
+      })
+      .join("")
+  )
+
+  expect read_map(map_lines(floor, Race.new(floor))).map(row => row.join("")) == drawn
+  for y in -2..rows.size + 2 {
+    for x in -2..rows[0].size + 2 {
+      is_carpet = rows.get(y)?.get(x) is some('.' | 'A' | 'B' | '*')
+      expect floor.is_open(Square { x, y }) == is_carpet
+    }
+  }
 }

@@ -1,0 +1,88 @@
+// Reads a screen back as a player would, for the tests of the board and the session. It works from
+// the printed words alone, and calls none of the code that draws them.
+import ./floor { Heading, Square }
+import ./race { Race, Waiter }
+import ./walking { Pace, Stride }
+import ./water { Glass, Ripple, Tilt }
+
+pub data Screen { race: Race, your_turns_to_go: Int, his_turns_to_go: Int }
+
+pub fn read_screen(lines: [Text]) -> Screen {
+  (you, him) = (read_panel(lines, "You (A) "), read_panel(lines, "Him (B) "))
+  race = Race {
+    you: read_waiter(lines, "A", you, read_ripple(him[2], "your")),
+    him: read_waiter(lines, "B", him, read_ripple(you[2], "his")),
+  }
+
+  Screen { race, your_turns_to_go: read_turns(you[0]), his_turns_to_go: read_turns(him[0]) }
+}
+
+// The map's rows, with the three characters of each square.
+pub fn read_map(lines: [Text]) -> List<List<Text>> {
+  lines.filter(line => line.starts_with("|")).map(line => {
+    inside = line[1..].cut('|').0
+    List.filled_by(inside.size / 3, x => "{inside[3 * x..3 * x + 3]}")
+  })
+}
+
+// The three lines about one waiter, without the map beside them or his name.
+fn read_panel(lines: [Text], name: Str) -> List<Text> {
+  top = lines.find_where(line => line.contains(name)) else panic("a waiter has no panel")
+  left = lines[top].find_bytes(name) else panic("a waiter has no panel")
+  lines[top..top + 3].map(line => "{line[left..].trim_prefix(name).trim()}")
+}
+
+fn read_waiter(lines: [Text], letter: Str, panel: [Text], sent: Ripple) -> Waiter {
+  words = panel[0].cut(',').0.words().list()
+  heading = Heading.from_name(words[1]) else panic("not a heading")
+  pace = Pace.of(["facing", "walking", "running"].find(words[0]) else -1) else panic("not a pace")
+  stride = Stride { square: find_on_map(lines, letter, heading), heading, pace }
+  Waiter { stride, glass: read_gauge(panel[1]), sent }
+}
+
+fn find_on_map(lines: [Text], letter: Str, heading: Heading) -> Square {
+  arrow = match heading {
+    :north => "^"
+    :east => ">"
+    :south => "v"
+    :west => "<"
+  }
+
+  var found = List<Square>()
+  for y, row in read_map(lines) {
+    for x, cell in row {
+      if not cell.contains(letter) { continue }
+      expect cell == "A&B" or cell.contains(arrow)
+      found.push(Square { x, y })
+    }
+  }
+
+  expect found.size == 1
+  found[0]
+}
+
+const gauges = [
+  "back [ ~ ~ ~ | . . . ] forward  -3",
+  "back [ . ~ ~ | . . . ] forward  -2",
+  "back [ . . ~ | . . . ] forward  -1",
+  "back [ . . . | . . . ] forward  0",
+  "back [ . . . | ~ . . ] forward  +1",
+  "back [ . . . | ~ ~ . ] forward  +2",
+  "back [ . . . | ~ ~ ~ ] forward  +3",
+]
+
+fn read_gauge(text: Str) -> Glass {
+  if text == "spilled, and refilling this turn" { return :spilled }
+  at = gauges.find_where(gauge => gauge == text) else panic("not a gauge")
+  :full(Tilt.of(at - 3) else panic("not a tilt"))
+}
+
+fn read_ripple(text: Str, sender: Str) -> Ripple {
+  if text == "no ripple on its way" { return 0 }
+  size = text.trim_prefix("{sender} ripple of ").trim_suffix(" lands this turn")
+  Ripple.of(read_number(size)) else panic("not a ripple")
+}
+
+fn read_turns(text: Str) -> Int { read_number(text.words().list()[2]) }
+
+fn read_number(text: Str) -> Int { text.to_int() else panic("not a number") }
