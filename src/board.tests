@@ -1,6 +1,7 @@
 import ./course { all_strides }
-import ./reading { read_map, read_screen }
+import ./reading { read_his_water, read_map, read_row, read_screen }
 import ./rooms { Room }
+import ./water { Tilt }
 
 const plan = """
   A....#.
@@ -133,6 +134,58 @@ test "each room is drawn as its plan says, and blocks just its tables and what's
     for x in -2..rows[0].size + 2 {
       is_carpet = rows.get(y)?.get(x) is some('.' | 'A' | 'B' | '*')
       expect floor.is_open(Square { x, y }) == is_carpet
+    }
+  }
+}
+
+fn is_possible(waiter: Waiter, move: Move) -> Bool {
+  (move, waiter.stride.pace) is not (:faster, 2) | (:slower, 0)
+}
+
+test "all that a row says comes true, whichever move he makes" (
+  room: Room,
+  place: u16,
+  tilt: Tilt,
+  sent: Ripple,
+  him: Placed,
+) {
+  course = Course.new(room.plan)
+  race = placed(course, Placed { place, glass: :full(tilt), sent }, him)
+  lines = choice_lines(course, race)
+  for yours in Move.all {
+    shown = read_row(lines, yours, race.you.stride.square)
+    expect (shown is not none) == is_possible(race.you, yours)
+    row = shown else continue
+    expect row.swing == -tilt and row.his == race.him.sent
+    expect row.water == row.swing + row.his + row.own and row.is_spill == (row.water.abs() > 3)
+
+    for his in Move.all {
+      you = race.after(course.floor, yours, his).you
+      expect row.square == you.stride.square and row.own == you.sent
+      expect row.heading == you.stride.heading
+        or (row.is_bump and row.square == race.you.stride.square)
+      expect row.is_bump == (you.sent == 3)
+      expect if you.glass is :full(water) { water == row.water } else { row.is_spill }
+      expect row.turns_to_go == course.turns_to_go(you)
+    }
+  }
+}
+
+test "what's said of his water comes true, whichever move you make" (
+  room: Room,
+  place: u16,
+  tilt: Tilt,
+  sent: Ripple,
+  him: Placed,
+) {
+  course = Course.new(room.plan)
+  race = placed(course, Placed { place, glass: :full(tilt), sent }, him)
+  shown = read_his_water(choice_lines(course, race))
+  for his in Move.all {
+    expect shown.has(his) == (him.glass is :full(_) and is_possible(race.him, his))
+    glass = shown.get(his) else continue
+    for yours in Move.all {
+      expect race.after(course.floor, yours, his).him.glass == glass
     }
   }
 }

@@ -2,7 +2,7 @@
 // the printed words alone, and calls none of the code that draws them.
 import ./floor { Heading, Square }
 import ./race { Race, Waiter }
-import ./walking { Pace, Stride }
+import ./walking { Move, Pace, Stride }
 import ./water { Glass, Ripple, Tilt }
 
 pub data Screen { race: Race, your_turns_to_go: Int, his_turns_to_go: Int }
@@ -81,6 +81,66 @@ fn read_ripple(text: Str, sender: Str) -> Ripple {
   if text == "no ripple on its way" { return 0 }
   size = text.trim_prefix("{sender} ripple of ").trim_suffix(" lands this turn")
   Ripple.of(read_number(size)) else panic("not a ripple")
+}
+
+// What one move's row promises.
+pub data Row {
+  square: Square,
+  heading: Heading?,  // The row doesn't say, after "nowhere, bump".
+  is_bump: Bool,
+  swing: Int,
+  his: Int,
+  own: Int,
+  water: Int,
+  is_spill: Bool,
+  turns_to_go: Int,
+}
+
+// This is none if the move isn't offered. "Takes you" is followed from the square `from`.
+pub fn read_row(lines: [Text], move: Move, from: Square) -> Row? {
+  line = try lines.first_where(line => line.starts_with("{move.name[..1]}  {move.name} "))
+  (before, some(after)) = line.cut('=') else panic("a row has no sum")
+  (left, right) = (before.words().list(), after.words().list())
+  way = left[2..left.size - 3].map(word => word.trim_suffix(","))
+  heading = way.filter_map(word => Heading.from_name(word)).first()
+  squares = if way[0] == "nowhere" { 0 } else { read_number(way[0]) }
+  Row {
+    square: match heading {
+      some(:north) => Square { ..from, y: from.y - squares }
+      some(:east) => Square { ..from, x: from.x + squares }
+      some(:south) => Square { ..from, y: from.y + squares }
+      some(:west) => Square { ..from, x: from.x - squares }
+      none => from
+    },
+    heading,
+    is_bump: way.has("bump"),
+    swing: read_number(left[left.size - 3]),
+    his: read_number(left[left.size - 2]),
+    own: read_number(left[left.size - 1]),
+    water: read_number(right[0]),
+    is_spill: right.has("SPILL"),
+    turns_to_go: read_number(right[right.size - 1]),
+  }
+}
+
+// What "His water, by his move" promises. It's empty if the screen says that he can't move.
+pub fn read_his_water(lines: [Text]) -> Map<Move, Glass> {
+  var glasses = Map<Move, Glass>()
+  if lines.has("He can't move this turn.") { return glasses }
+
+  line = lines.first_where(line => line.starts_with("His water, by his move: "))
+    else panic("his water isn't shown")
+  for entry in (line.cut(':').1 else "").split(',') {
+    [key, water] = entry.words().list() else panic("not a move and its water")
+    move = Move.all.first_where(move => move.name[..1] == key) else panic("not a move")
+    glasses[move] = if water == "SPILL" {
+      :spilled
+    } else {
+      :full(Tilt.of(read_number(water)) else panic("not a tilt"))
+    }
+  }
+
+  glasses
 }
 
 fn read_turns(text: Str) -> Int { read_number(text.words().list()[2]) }

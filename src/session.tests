@@ -1,3 +1,4 @@
+import ./reading { read_his_water, read_row, read_screen }
 import ./walking { bump_ripple }
 import ./water { rim }
 
@@ -102,15 +103,31 @@ test "what a move's row says is what happens" (room: Room, moves: List<Move>) {
     row = "{shown.first_where(line => line.starts_with(label)) else continue}"
     water = (row.cut('=').1 else panic("no sum")).words().first() else panic("no total")
     turns_before = session.turns_played
+    seen = read_screen(shown)
+    expect seen.race == session.race
+    promised = read_row(shown, move, seen.race.you.stride.square) else panic("the row has gone")
+    his_water = read_his_water(shown).values()
 
     shown = session.answer(move.key())
     if session.race.outcome(session.course.floor) is not none { return }
+    next = read_screen(shown)
+    expect next.race.you.stride.square == promised.square
     if row.contains("SPILL") {
       expect water.to_int() is some(level) and level.abs() > 3
       expect session.turns_played == turns_before + 2
+
+      // The refill has passed by now, and made no ripple.
+      expect next.your_turns_to_go == promised.turns_to_go - 1 and next.race.you.sent == 0
     } else {
       expect shown.first_where(line => line.contains("] forward"))?.ends_with(" {water}") == true
       expect session.turns_played == turns_before + 1
+      expect next.your_turns_to_go == promised.turns_to_go and next.race.you.sent == promised.own
+      if his_water.is_empty() {
+        expect next.race.him.stride == seen.race.him.stride
+        expect next.race.him.glass == :full(seen.race.you.sent)
+      } else {
+        expect his_water.has(next.race.him.glass)
+      }
     }
   }
 }
