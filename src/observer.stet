@@ -75,7 +75,7 @@ pub fn Observer.note_turn(edit self, room: Room, floor: Floor, turn: Turn) -> Li
   if after.him.glass is :spilled { notes.push(spill("B", "A", before.him, after.him.sent)) }
   var is_quiet = after.you.glass is :full(_) and after.him.glass is :full(_)
 
-  if before.him.stride.pace > 0 and after.him.stride.pace == 0 {
+  if his is :paused | :bumped {
     if is_quiet { notes.push("Carpet dry.") }
     notes.push(@set_another_glass())
     @last_stop = @count + 1

@@ -50,3 +50,37 @@ test "a room is introduced only once" {
   expect observer.note_start(:palm_court)
     == ["Observation 2. Trial repeated. The carpet has dried."]
 }
+
+test "a lurch from a standstill into the furniture is a dead stop too" {
+  notes = observed([(:hold, :right), (:hold, :hold), (:hold, :faster)])
+  expect notes[2].contains("Subject B stopped dead against the furniture.")
+  expect notes[2].contains("Three glasses now set.")
+}
+
+test "an observation reports the spills and refills that happened, and a glass for each dead stop" (
+  turns: List<(Move, Move)>,
+) {
+  floor = Floor.new(plan)
+  var race = Race.new(floor), made = List<(Move, Move)>(), history: List<Race> = [race]
+  for (yours, his) in turns {
+    if not race.you.stride.allows(yours) or not race.him.stride.allows(his) { continue }
+    race = race.after(floor, yours, his)
+    made.push((yours, his))
+    history.push(race)
+  }
+
+  for at, note in observed(made) {
+    (before, after) = (history[at], history[at + 1])
+    for (name, was, now) in [("A", before.you, after.you), ("B", before.him, after.him)] {
+      is_reported = note.contains("Subject {name} spilled.")
+        or note.contains("Subject {name}'s water over the rim.")
+      expect is_reported == (now.glass is :spilled)
+      expect note.contains("Subject {name} refilled.") == (was.glass is :spilled)
+      expect note.contains("Subject {name} stopped dead") == (now.sent == 3)
+      expect not (is_reported and note.contains("Carpet dry."))
+    }
+
+    has_stopped = after.him.stride.pace == 0 and (before.him.stride.pace > 0 or after.him.sent == 3)
+    expect note.contains("glasses now set.") == has_stopped
+  }
+}
