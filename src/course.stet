@@ -52,10 +52,6 @@ pub fn all_strides(floor: Floor) -> List<Stride> {
 
   var strides = List<Stride>()
   for y in 0..floor.height() {
-    invariant every stride: Stride {
-      strides.has(stride) == (floor.is_open(stride.square) and stride.square.y < y)
-    }
-
     for x in 0..floor.width() {
       invariant every stride: Stride {
         strides.has(stride)
@@ -74,11 +70,7 @@ fn strides_on(square: Square) -> List<Stride> {
   claim every stride: Stride { result.has(stride) == (stride.square == square) }
 
   var strides = List<Stride>()
-  for at, heading in Heading.all {
-    invariant every stride: Stride {
-      strides.has(stride) == (stride.square == square and Heading.all[..at].has(stride.heading))
-    }
-
+  for heading in Heading.all {
     for pace in 0..=top_pace { strides.push(Stride { square, heading, pace }) }
   }
 

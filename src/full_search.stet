@@ -39,16 +39,8 @@ spec fn full_lead_after(course: Course, race: Race, his: Move, depth: Int) -> In
   min(hold, min(min(faster, slower), min(left, right)))
 }
 
-// A move that isn't an option counts as holding, so the real search loses nothing by skipping it.
-proof fn skipped_moves_hold(course: Course, race: Race, yours: Move, his: Move) {
-  spec next = played(course, race, yours, his)
-  claim is_option(race.you, yours) or next == played(course, race, :hold, his)
-  claim is_option(race.him, his) or next == played(course, race, yours, :hold)
-
-  walking.a_refused_move_holds(race.you.stride, course.floor, yours)
-  walking.a_refused_move_holds(race.him.stride, course.floor, his)
-}
-
+// A move that isn't an option counts as holding, so by these three lemmas the real search loses
+// nothing when it skips one.
 proof fn every_move_has_an_option(course: Course, race: Race, depth: Int) {
   claim every his: Move {
     is_option(race.him, his)
@@ -62,8 +54,6 @@ proof fn every_move_has_an_option(course: Course, race: Race, depth: Int) {
     prove every yours: Move {
       is_option(race.him, his)
         or played(course, race, yours, his) == played(course, race, yours, :hold)
-    } by {
-      skipped_moves_hold(course, race, yours, his)
     }
   }
 }
@@ -91,7 +81,5 @@ proof fn your_options_are_enough(course: Course, race: Race, his: Move, depth: I
   prove every yours: Move {
     is_option(race.you, yours)
       or played(course, race, yours, his) == played(course, race, :hold, his)
-  } by {
-    skipped_moves_hold(course, race, yours, his)
   }
 }

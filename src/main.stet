@@ -22,6 +22,7 @@ fn main() -> u8 {
   var session = Session.new(Room.all[options.room - 1]), input = io.stdin()
   print_lines(session.greet())
   while not session.is_over {
+    // So the player is never asked for a move while refilling, or after the last win.
     invariant session.is_over or session.can_be_asked()
 
     typed = input.read_line() catch e { return io.report(1, "glass: {e}") }

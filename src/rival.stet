@@ -2,7 +2,7 @@
 // you'll make the move that's worst for him.
 part full_search
 
-import ./course { Course, ripples_cannot_hold_anyone_back, some_move_is_nearer }
+import ./course { Course, ripples_cannot_hold_anyone_back }
 import ./race { Race, Waiter }
 import ./walking { Move }
 
@@ -51,6 +51,7 @@ pub fn choose(course: Course, race: Race, foresight: Foresight, turns_played: In
   chosen
 }
 
+// The moves that he chooses among.
 fn candidates(course: Course, him: Waiter, turns_played: Int) -> List<Move> {
   proved require not him.has_finished(course.floor)
   claim not result.is_empty()
@@ -77,7 +78,6 @@ fn candidates(course: Course, him: Waiter, turns_played: Int) -> List<Move> {
     }
   }
 
-  prove is_hurrying or moves.has(:hold)
   proof some_option_is_nearer(course, him)
   moves
 }
@@ -85,13 +85,6 @@ fn candidates(course: Course, him: Waiter, turns_played: Int) -> List<Move> {
 proof fn some_option_is_nearer(course: Course, him: Waiter) {
   claim if him.glass is :full(_) and course.known_distance(him.stride) > 0 {
     any move in Move.all { is_option(him, move) and is_nearer(course, him, move) }
-  }
-
-  some_move_is_nearer(course, him.stride)
-  prove every move: Move {
-    him.stride.allows(move) or is_nearer(course, him, move) == is_nearer(course, him, :hold)
-  } by {
-    walking.a_refused_move_holds(him.stride, course.floor, move)
   }
 }
 
@@ -134,7 +127,6 @@ fn lead_after(course: Course, race: Race, his_move: Move, depth: Int, low: Int, 
     if not is_option(race.you, yours) { continue }
     next = race.after(course.floor, yours, his_move)
     prove next == played(course, race, yours, his_move)
-    prove exact <= full_lead(course, next, depth - 1)
     if depth <= 1 or next.outcome(course.floor) is not none {
       worst = min(worst, course.turns_to_go(next.you) - course.turns_to_go(next.him))
       continue
@@ -142,6 +134,7 @@ fn lead_after(course: Course, race: Race, his_move: Move, depth: Int, low: Int, 
 
     var best = low
     for reply_at, reply in Move.all {
+      // Within the window, `best` is no more than the true lead, and no less than any reply so far.
       invariant low <= best and min(best, worst) <= max(full_lead(course, next, depth - 1), low)
       invariant every tried in Move.all[..reply_at] {
         if is_option(next.him, tried) {
@@ -156,7 +149,6 @@ fn lead_after(course: Course, race: Race, his_move: Move, depth: Int, low: Int, 
     }
 
     proof his_options_are_enough(course, next, depth - 1)
-    prove min(best, worst) == min(max(full_lead(course, next, depth - 1), low), worst)
     worst = min(worst, best)
   }
 

@@ -135,6 +135,7 @@ fn Stride.walk(self, floor: Floor, ripple: Ripple) -> Step {
   Step { stride: Stride { ..self, square: reached }, ripple, is_bump: false }
 }
 
+// His search relies on this, to skip the moves that a stride doesn't allow.
 pub proof fn a_refused_move_holds(stride: Stride, floor: Floor, move: Move) {
   claim stride.allows(move) or stride.step(floor, move) == stride.step(floor, :hold)
 }
