@@ -17,6 +17,8 @@ The brief leaves these open. Each has the answer that the game uses today.
 5. Neither of us can keep the other from the far table.
 6. The first to stand at the far table with a full glass wins.
 7. Every room can be won, though he looks ahead and never sees my choice.
+8. Every race ends, whatever I do.
+9. A move takes me straight ahead by my pace, and never through a table or a wall.
 
 ## Other rules
 - A ripple that arrives while you refill lands in the fresh glass. It's never enough to spill it.
@@ -27,6 +29,6 @@ The brief leaves these open. Each has the answer that the game uses today.
 - He looks one turn ahead in room 1, and one more in each room after it. The same moves from you
   always get the same moves from him.
 - After 30 turns of one race he makes only moves that bring him nearer, so every race ends.
-- Observations are numbered through the whole sitting. A glass is set each time he stops dead and
-  each time a race ends, which has no effect on play.
+- Observations are numbered through the whole sitting. A glass is set each time he stops dead, even
+  by a bump from a standstill, and each time a race ends. That has no effect on play.
 - The end of the input ends the game, with exit code 0. Nothing is saved.

@@ -42,24 +42,46 @@ This is the first room after `f`, `r` and `l`:
     Your move? Type h, f, l, r, s, or help, again or quit.
 
 ## What's proved
-- Both waiters obey the same rules, and each glass follows the sum above, spilling just when it's
-  past 3 either way. So each ripple reaches the other glass exactly one turn later.
-- A move makes a ripple if it changes your pace or direction or bumps something, and not otherwise.
-  No move ends on a square that the floor calls blocked.
-- The forecast for your move is what happens to you, whichever move he makes.
-- A spill costs one turn, after which you have a full glass and the pace that you had.
-- Whatever he does, you can make your move on this turn or the next, and it takes you where it would
-  in an empty room. The same goes for him.
-- A waiter is named the winner just when he's at the far table with a full glass, and the other isn't.
+These hold for any position and any moves, as long as the program doesn't panic. That it doesn't
+is only tested.
+- **Water.** Both waiters start alike and obey the same rules. Each glass follows the sum above, and
+  spills just when it's past 3 either way. So each ripple reaches the other glass exactly one turn
+  later. Each move's ripple is the one in the table above.
+- **Walking.** A move changes your pace by one or turns you a quarter, as its name says, or holds.
+  You then go straight ahead by your new pace. Only the far table or a bump stops you short, you
+  bump only a table or a wall in your way, and even at a run you never cross one.
+- **Forecasts.** The forecast for your move is what happens to you, whichever move he makes, and the
+  same goes for his. "To go" is the fewest turns in which a waiter could finish with no more spills.
+  The proof stops at these values. Printing them is only tested.
+- **Spills.** A spill costs one turn, after which you have a full glass and the pace that you had.
+  You're never asked for a move on that turn.
+- **No blocking.** Whatever he does, your move takes you where it would in an empty room. If you
+  keep to a shortest way, his ripples can at most double the turns that it takes, after any refill
+  that you already owe. The same goes for him.
+- **Winning.** A waiter is named the winner just when he's at the far table with a full glass, and
+  the other isn't. No turn is played once someone has finished. Only a win opens the next room, and
+  a line that isn't a possible move plays no turn. Which command a line spells is only tested.
+- **His search.** In room N he looks N turns ahead, from the race as it stood before you chose. His
+  move is as good as any that a search of every pair of moves would find. After 30 turns he makes
+  only moves that bring him nearer, and takes the best of those.
+- **Every race ends,** whatever you do, within 31 turns plus twice the room's longest distance.
 
 ## What's only tested
-- The size of each move's ripple, where each move takes you, and which squares are blocked.
-- That the screen prints the forecast faithfully, and that a race stops once someone has finished.
-- That the far table can be reached from every square, and that every room can be won.
-- That his search agrees with a plain one up to three turns ahead, that he finishes if you dawdle,
-  and that in rooms 3 to 6 there's a race in which he stops dead when he could have walked on.
-- The commands and the observations.
+- For each of the six rooms: the map and the blocked squares match its plan, the doors are equally
+  far, and no open square is cut off. No distance is over 13, so no race is over 57 turns. There's a
+  way to win it, and hurrying isn't one.
+- The screen. Tests put the waiters anywhere in any room, refilling or not, and read it back as a
+  player would: the map, the glasses, the ripples on their way, every column of every row, and his
+  water by his move. They compare that with what then happens, and do the same through drawn games.
+- How he chooses between equally good moves, and that only by replaying a few recorded races. In
+  each of rooms 3 to 6 there's one in which he stops dead when he could have walked on.
+- The commands, the verdicts, the numbers in the printed rules, and the observations.
+
+## What's checked as it runs
+The program panics if a plan isn't a rectangle with two doors and a far table, or if a waiter is
+somewhere that's cut off from the far table. The tests show that neither happens in the six rooms.
 
 ## The code
 The rules are in src/water.stet, walking.stet and race.stet, and his search is in rival.stet.
+full_search.stet says what that search should find, and reading.tests reads a screen back.
 rooms.stet has the layouts, and remarks.stet has the observer's state of mind, which is a spoiler.
