@@ -66,6 +66,22 @@ test "the verdict names the winner, and counts the turns" {
   expect lost.screen().has("He reaches the far table first, in 8 turns. You lose.")
 }
 
+test "when a spill on arrival decides a race, the verdict says that a full glass is what counts" {
+  // You reach the far table on turn 12 and spill. He reaches it on turn 13, as you refill.
+  var level = Session.new(:palm_court)
+  expect level.type_keys("lffrsfhsrlhr")
+    .contains("You both get a full glass to the far table, in 13 turns. Nobody wins.")
+
+  // You both reach it on turn 12, and he spills.
+  var won = Session.new(:winter_garden)
+  expect won.type_keys("flhrhlrhfhsr")
+    .contains("You get a full glass to the far table first, in 12 turns. You win.")
+}
+
+test "the rules on the first screen say that a spill on arrival has to be refilled" {
+  expect rules.contains("If it spills as you arrive, you have to refill it before it counts.")
+}
+
 test "a change of pace that can't be made is refused with its reason, and isn't offered" {
   var session = Session.new(:breakfast_room)
   expect session.type_keys("s")
