@@ -1,6 +1,8 @@
+import ./course { all_strides }
+import ./race { Waiter }
 import ./reading { read_his_water, read_row, read_screen }
 import ./walking { bump_ripple }
-import ./water { rim }
+import ./water { Glass, Ripple, rim }
 
 // Types each letter as a line, and returns the answer to the last.
 fn Session.type_keys(edit self, keys: Str) -> Text {
@@ -76,6 +78,43 @@ test "when a spill on arrival decides a race, the verdict says that a full glass
   var won = Session.new(:winter_garden)
   expect won.type_keys("flhrhlrhfhsr")
     .contains("You get a full glass to the far table first, in 12 turns. You win.")
+}
+
+// A waiter who is a move or two from the far table. `place` picks one of those strides.
+data Arriving { place: u16, glass: Glass, sent: Ripple }
+
+fn Arriving.waiter(self, course: Course) -> Waiter {
+  near = all_strides(course.floor).filter(stride => 1 <= course.distance(stride) <= 2)
+  Waiter { stride: near[Int(@place) % near.size], glass: @glass, sent: @sent }
+}
+
+test "what a verdict says is what happened, however close the finish" (
+  you: Arriving,
+  him: Arriving,
+) {
+  var session = Session.new(:breakfast_room)
+  course = Course.new(session.room.plan)
+  session.race = Race { you: you.waiter(course), him: him.waiter(course) }
+  var history: List<Race> = [session.race]
+  while session.race.outcome(course.floor) is none {
+    move =
+      Move.all.min_by(move => course.distance(session.race.forecast(course.floor, move).stride))
+    _ = session.play_turn(move else panic("no moves"))
+    history.push(session.race)
+  }
+
+  // It's taken at its word, so the water counts only if it speaks of a full glass.
+  said = session.screen().last_items(2)[0]
+  is_there = history.map(race => [race.you, race.him].map(waiter => {
+    waiter.stride.square == course.floor.far_table
+      and (waiter.glass is :full(_) or not said.contains("full glass"))
+  }))
+
+  turn = is_there.find_where(there => there.has(true)) else panic("nobody got there")
+  is_shared = not said.contains(" first")
+  expect said.contains(" in {turn} turn")
+  expect is_there[turn][0] == (is_shared or said.starts_with("You "))
+  expect is_there[turn][1] == (is_shared or said.starts_with("He "))
 }
 
 test "the rules on the first screen say that a spill on arrival has to be refilled" {
