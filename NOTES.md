@@ -3,7 +3,10 @@
 ## Open questions
 The brief leaves these open. Each has the answer that the game uses today.
 - **Who moves first?** Nobody. Both waiters choose at once, and he doesn't see your choice.
-- **What if both arrive on the same turn?** It's a dead heat. Nobody wins, and the room is run again.
+- **Does arriving with a spilled glass count as first to the far table?** No, you have to refill
+  first. So you can get there a turn before him and only draw. If it counted, the last move of a
+  race could ignore the water, and the rooms would need trying again.
+- **What if both finish on the same turn?** It's a dead heat. Nobody wins, and the room is run again.
 - **Does "neither can completely block the other" allow a partial block?** Here there's none on the
   floor: they pass through each other. Ripples are the only way to delay the other waiter.
 - **Does a spill also cost your pace?** No. It costs one turn, and then you go on as you were.
@@ -23,8 +26,7 @@ The brief leaves these open. Each has the answer that the game uses today.
 ## Other rules
 - A ripple that arrives while you refill lands in the fresh glass. It's never enough to spill it.
 - The turn on which you refill passes without a question, since there's nothing to choose.
-- You stop on reaching the far table, with no bump. If you spill on that turn, you have to refill
-  before you've finished.
+- You stop on reaching the far table, with no bump.
 - `faster` at a run, `slower` at a standstill and a line that isn't understood cost no turn.
 - He looks one turn ahead in room 1, and one more in each room after it. The same moves from you
   always get the same moves from him.

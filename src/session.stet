@@ -8,7 +8,7 @@ import ./rooms { Room }
 import ./walking { Move }
 
 const rules = """
-  You are A. Carry your glass to the far table [*] before B does. B is a tray at
+  You are A. Get a full glass to the far table [*] before B does. B is a tray at
   shoulder height. You both move at once, and you can walk through him.
 
   Each turn, type one move. You then go 0, 1 or 2 squares, by your pace.
@@ -19,6 +19,7 @@ const rules = """
   Water swings: what was +2 on one turn is -2 on the next. Your ripple is added
   to your glass now, and to his a turn later. His are added to yours likewise.
   Past +3 or -3 the glass spills, and you lose a turn refilling it.
+  If it spills as you arrive, you have to refill it before it counts.
 
   "To go" is the fewest turns left if nothing more is spilled. The doors are
   equally far, so time your lurches to calm your water and upset his.
@@ -211,9 +212,9 @@ fn Session.screen(self) -> List<Text> {
 
 fn verdict(outcome: Outcome, turns: Int) -> Text {
   match outcome {
-    :you_won => "You reach the far table first, in {turns} turns. You win."
-    :he_won => "He reaches the far table first, in {turns} turns. You lose."
-    :dead_heat => "You reach the far table together, in {turns} turns. Nobody wins."
+    :you_won => "You get a full glass to the far table first, in {turns} turns. You win."
+    :he_won => "He gets a full glass to the far table first, in {turns} turns. You lose."
+    :dead_heat => "You both get a full glass to the far table, in {turns} turns. Nobody wins."
   }
 }
 

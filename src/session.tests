@@ -53,9 +53,9 @@ test "a loss leads to the same room" {
 
 test "a dead heat is nobody's win, and leads to the same room" {
   var session = Session.new(:grill_room)
-  expect session.type_keys("lfrfrslffhl").contains("together")
+  expect session.type_keys("lfrfrslffhl").contains("Nobody wins.")
   expect session.screen().last_items(2).join("\n") == """
-    You reach the far table together, in 12 turns. Nobody wins.
+    You both get a full glass to the far table, in 12 turns. Nobody wins.
     Press Enter to try this room again, or type quit.
     """
   expect session.answer("").join("\n").contains("Grill Room, turn 1")
@@ -63,9 +63,10 @@ test "a dead heat is nobody's win, and leads to the same room" {
 
 test "the verdict names the winner, and counts the turns" {
   var won = Session.new(:breakfast_room), lost = Session.new(:breakfast_room)
-  expect won.type_keys("frlfshhlr").contains("You reach the far table first, in 9 turns. You win.")
+  expect won.type_keys("frlfshhlr")
+    .contains("You get a full glass to the far table first, in 9 turns. You win.")
   _ = lost.type_keys("h".repeat(30))
-  expect lost.screen().has("He reaches the far table first, in 8 turns. You lose.")
+  expect lost.screen().has("He gets a full glass to the far table first, in 8 turns. You lose.")
 }
 
 test "when a spill on arrival decides a race, the verdict says that a full glass is what counts" {
