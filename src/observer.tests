@@ -57,6 +57,11 @@ test "a lurch from a standstill into the furniture is a dead stop too" {
   expect notes[2].contains("Three glasses now set.")
 }
 
+test "a bump into a wall isn't put down to the furniture" {
+  notes = observed([(:left, :hold), (:faster, :hold)])
+  expect notes[1].contains("Subject A stopped dead against the wall.")
+}
+
 test "an observation reports the spills and refills that happened, and a glass for each dead stop" (
   turns: List<(Move, Move)>,
 ) {
