@@ -1,3 +1,5 @@
+import ./course { all_strides }
+
 const plan = """
   A........#
   B........*
@@ -60,6 +62,46 @@ test "a lurch from a standstill into the furniture is a dead stop too" {
 test "a bump into a wall isn't put down to the furniture" {
   notes = observed([(:left, :hold), (:faster, :hold)])
   expect notes[1].contains("Subject A stopped dead against the wall.")
+}
+
+// Whether these words are true of a waiter's turn, going by the plan and by how he stood before
+// and after it.
+fn is_true_of(words: Str, was: Waiter, now: Waiter) -> Bool {
+  (from, to) = (was.stride, now.stride)
+  ahead = plan.lines().get(to.square.y + to.heading.dy)?.get(to.square.x + to.heading.dx)
+  is_bump = now.sent == 3
+  match words {
+    "stopped dead against the furniture" => is_bump and ahead == '#'
+    "stopped dead against the wall" => is_bump and ahead is none
+    "stood still" => to == from and to.pace == 0 and not is_bump
+    "kept pace" => to.pace == from.pace and to.pace > 0 and to.heading == from.heading
+    "set off" => (from.pace, to.pace) == (0, 1)
+    "quickened" => (from.pace, to.pace) == (1, 2)
+    "slowed" => (from.pace, to.pace) == (2, 1) and not is_bump
+    "paused" => (from.pace, to.pace) == (1, 0) and not is_bump
+    "turned left" => to.heading == from.heading.left and not is_bump
+    "turned right" => to.heading == from.heading.right and not is_bump
+    else => false
+  }
+}
+
+test "what a subject is said to have done is what he did, for any move from anywhere" {
+  floor = Floor.new(plan)
+  start = Race.new(floor)
+  move = each(Move.all)
+  for stride in all_strides(floor) {
+    if not stride.allows(move) { continue }
+    was = Waiter { ..start.you, stride }
+    now = was.after(floor, move, 0)
+    as_you = Turn { before: Race { ..start, you: was }, your_move: move, his_move: :hold }
+    as_him = Turn { before: Race { ..start, him: was }, your_move: :hold, his_move: move }
+    for (subject, turn) in [("Subject A ", as_you), ("Subject B ", as_him)] {
+      var observer = Observer.new()
+      note = observer.note_turn(:breakfast_room, floor, turn).join(" ")
+      said = note.cut_text(subject).1 else panic("a subject isn't mentioned")
+      expect is_true_of(said.cut('.').0, was, now)
+    }
+  }
 }
 
 test "an observation reports the spills and refills that happened, and a glass for each dead stop" (
