@@ -69,6 +69,11 @@ pub fn Floor.way_ahead(self, from: Square, heading: Heading) -> Square? {
   if @is_open(ahead) { ahead } else { none }
 }
 
+// Whether the next square in that direction is a table, and not carpet or a wall.
+pub fn Floor.has_table_ahead(self, from: Square, heading: Heading) -> Bool {
+  @rows.get(from.y + heading.dy)?.get(from.x + heading.dx) == '#'
+}
+
 test "a plan gives the doors, the far table and the open squares" {
   floor = Floor.new("A#*\n.B.")
   expect (floor.width(), floor.height()) == (3, 2)

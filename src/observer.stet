@@ -25,7 +25,8 @@ pub data Turn { before: Race, your_move: Move, his_move: Move }
 
 table Deed     | words: Str {
   refilled     | "refilled"
-  bumped       | "stopped dead against the furniture"
+  bumped_table | "stopped dead against the furniture"
+  bumped_wall  | "stopped dead against the wall"
   paused       | "paused"
   stood        | "stood still"
   kept_pace    | "kept pace"
@@ -38,7 +39,12 @@ table Deed     | words: Str {
 
 fn deed(floor: Floor, waiter: Waiter, move: Move) -> Deed {
   if waiter.glass is :spilled { return :refilled }
-  if waiter.stride.step(floor, move).is_bump { return :bumped }
+
+  step = waiter.stride.step(floor, move)
+  if step.is_bump {
+    is_table = floor.has_table_ahead(step.stride.square, step.stride.heading)
+    return if is_table { :bumped_table } else { :bumped_wall }
+  }
 
   pace = waiter.stride.pace
   match move {
@@ -75,7 +81,7 @@ pub fn Observer.note_turn(edit self, room: Room, floor: Floor, turn: Turn) -> Li
   if after.him.glass is :spilled { notes.push(spill("B", "A", before.him, after.him.sent)) }
   var is_quiet = after.you.glass is :full(_) and after.him.glass is :full(_)
 
-  if his is :paused | :bumped {
+  if his is :paused | :bumped_table | :bumped_wall {
     if is_quiet { notes.push("Carpet dry.") }
     notes.push(@set_another_glass())
     @last_stop = @count + 1

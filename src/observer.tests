@@ -53,9 +53,9 @@ test "a room is introduced only once" {
     == ["Observation 2. Trial repeated. The carpet has dried."]
 }
 
-test "a lurch from a standstill into the furniture is a dead stop too" {
+test "a lurch from a standstill into a wall is a dead stop too" {
   notes = observed([(:hold, :right), (:hold, :hold), (:hold, :faster)])
-  expect notes[2].contains("Subject B stopped dead against the furniture.")
+  expect notes[2].contains("Subject B stopped dead against the wall.")
   expect notes[2].contains("Three glasses now set.")
 }
 

@@ -88,7 +88,7 @@ spec fn is_ahead(from: Square, heading: Heading, squares: Int, to: Square) -> Bo
 pub fn Stride.step(self, floor: Floor, move: Move) -> Step {
   claim never panics
 
-  // Any change rocks the water, and nothing else does, short of walking into the furniture.
+  // Any change rocks the water, and nothing else does, short of walking into a table or a wall.
   claim (result.ripple != 0)
     == (result.stride.pace != @pace or result.stride.heading != @heading or result.is_bump)
   claim if floor.is_open(@square) { floor.is_open(result.stride.square) }
