@@ -220,3 +220,12 @@ test "observations are numbered in one run, through losses, restarts and new roo
   expect session.room == :palm_court
   for at, line in observations { expect line.starts_with("Observation {at + 1}. ") }
 }
+
+test "a reference to an earlier observation isn't printed as if it were a new one" {
+  var session = Session.new(:banquet_hall)
+  var printed = session.greet()
+  for key in "frlrff".chars { printed.append(session.answer("{key}")) }
+
+  expect printed.join(" ").lower_ascii().contains("see observation 4.")
+  expect printed.count(line => line.starts_with("Observation 4.")) == 1
+}
