@@ -131,3 +131,10 @@ test "an observation reports the spills and refills that happened, and a glass f
     expect note.contains("glasses now set.") == has_stopped
   }
 }
+
+// A line may break at any space, so this looks at every word and not just at those that start one.
+test "only its own number reads like the start of an observation" (turns: List<(Move, Move)>) {
+  for at, note in observed(turns) {
+    expect note.starts_with("Observation {at + 1}. ") and note.count("Observation") == 1
+  }
+}
