@@ -74,7 +74,8 @@ pub fn Observer.note_turn(edit self, room: Room, floor: Floor, turn: Turn) -> Li
   if after.you.glass is :spilled {
     notes.push(spill("A", "B", before.you, after.you.sent))
     if @last_stop.take() is some(number) and @count - number < memory_turns {
-      notes.push("See Observation {number}.")
+      // With a capital, this would look like a new observation if the line broke after "See".
+      notes.push("See observation {number}.")
     }
   }
 

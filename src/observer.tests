@@ -37,7 +37,7 @@ test "a spill is blamed on whoever caused it" {
 test "a spill soon after his pause refers back to it" {
   notes = observed([(:faster, :faster), (:hold, :hold), (:hold, :slower), (:slower, :hold)])
   expect notes[3].ends_with(
-    "Subject B's ripple took Subject A's water over the rim. See Observation 3."
+    "Subject B's ripple took Subject A's water over the rim. See observation 3."
   )
 }
 

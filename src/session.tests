@@ -226,6 +226,6 @@ test "a reference to an earlier observation isn't printed as if it were a new on
   var printed = session.greet()
   for key in "frlrff".chars { printed.append(session.answer("{key}")) }
 
-  expect printed.join(" ").lower_ascii().contains("see observation 4.")
+  expect printed.join(" ").contains("See observation 4.")
   expect printed.count(line => line.starts_with("Observation 4.")) == 1
 }
