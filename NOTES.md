@@ -10,6 +10,12 @@ The brief leaves these open. Each has the answer that the game uses today.
 - **Does "neither can completely block the other" allow a partial block?** Here there's none on the
   floor: they pass through each other. Ripples are the only way to delay the other waiter.
 - **Does a spill also cost your pace?** No. It costs one turn, and then you go on as you were.
+- **May he wait for you to move first?** Yes, for up to 30 turns, if he reckons that setting off would
+  cost him some of his lead. In room 6, type `l` and then only `h`: he stands at his door until turn
+  31. After that he must hurry, even if it costs him a race that he could have won. He could instead
+  give up waiting as soon as a position repeats, which would change how the later rooms play.
+- **Is "Carpet dry" about the turn or the whole race?** The turn, so it can come straight after
+  "Carpet wet". It could instead be left out once anyone has spilled in that race.
 
 ## Rules that must always hold
 1. His glass and mine obey the same arithmetic.
