@@ -42,8 +42,8 @@ wins, so a spill on arrival has to be refilled first. A win opens the next room.
     Your move? Type h, f, l, r, s, or help, again or quit.
 
 ## What's proved
-These hold for any position and any moves, as long as the program doesn't panic. That it doesn't
-is only tested.
+These hold for any position and any moves, as long as the program doesn't panic or hang. That it
+doesn't is only tested. So are reading your commands and printing the screens and verdicts.
 - **Water.** Both waiters start alike and obey the same rules. Each glass follows the sum above, and
   spills just when it's past 3 either way. So each ripple reaches the other glass exactly one turn
   later. Each move's ripple is the one in the table above.
@@ -51,18 +51,19 @@ is only tested.
   You then go straight ahead by your new pace. Only the far table or a bump stops you short, you
   bump only a table or a wall in your way, and even at a run you never cross one.
 - **Forecasts.** The forecast for your move is what happens to you, whichever move he makes, and the
-  same goes for his. "To go" is the fewest turns in which a waiter could finish with no more spills.
-  The proof stops at these values. Printing them is only tested.
+  same goes for his. "To go" is the length in turns of the shortest way, plus any refill that's
+  owed. It doesn't allow for spills to come, even those that can't be avoided.
 - **Spills.** A spill costs one turn, after which you have a full glass and the pace that you had.
   You're never asked for a move on that turn.
 - **No blocking.** Whatever he does, your move takes you where it would in an empty room. If you
   keep to a shortest way, his ripples can at most double the turns that it takes, after any refill
   that you already owe. The same goes for him.
-- **Winning.** A waiter is named the winner just when he's at the far table with a full glass, and
-  the other isn't. No turn is played once someone has finished. Only a win opens the next room, and
-  a line that isn't a possible move plays no turn. Which command a line spells is only tested.
-- **His search.** In room N he looks N turns ahead, from the race as it stood before you chose. His
-  move is as good as any that a search of every pair of moves would find. After 30 turns he makes
+- **Winning.** A waiter wins just when he's at the far table with a full glass, and the other isn't.
+  No turn is played once someone has finished. Only a win leads on to the next room, and a line that
+  isn't a possible move plays no turn.
+- **His search.** In room N he looks N turns ahead, from the race as it stood before you chose. He
+  picks a move that makes sure of the largest lead in turns to go, whatever you do in that time. He
+  plays for that lead, so he may stand and wait, or pass up a certain win. After 30 turns he makes
   only moves that bring him nearer, and takes the best of those.
 - **Every race ends,** whatever you do, within 31 turns plus twice the room's longest distance.
 
@@ -75,7 +76,8 @@ is only tested.
   water by his move. They compare that with what then happens, and do the same through drawn games.
 - How he chooses between equally good moves, and that only by replaying a few recorded races. In
   each of rooms 3 to 6 there's one in which he stops dead when he could have walked on.
-- The commands, the verdicts, the numbers in the printed rules, and the observations.
+- The commands, and the numbers in the printed rules. The verdicts and the observations are compared
+  with what happened, in close finishes and for every kind of move.
 
 ## What's checked as it runs
 The program panics if a plan isn't a rectangle with two doors and a far table, or if a waiter is
