@@ -19,7 +19,8 @@ Type one move on each line. You both move at once, 0, 1 or 2 squares by your pac
 
 Past +3 or -3 it spills, and you lose a turn. The first to get a full glass to the far table `[*]`
 wins, so a spill on arrival has to be refilled first. A win opens the next room. You can also type
-`help`, `again` or `quit`. Each sum is worked out before you choose. This is the first room after `f`, `r` and `l`:
+`help`, `again` or `quit`. Each sum is worked out before you choose.
+This is the first room after `f`, `r` and `l`:
 
     Observation 4. Subject A turned left. Subject B turned right.
 
