@@ -1,21 +1,7 @@
 # Notes
 
 ## Open questions
-The brief leaves these open. Each has the answer that the game uses today.
-- **Who moves first?** Nobody. Both waiters choose at once, and he doesn't see your choice.
-- **Does arriving with a spilled glass count as first to the far table?** No, you have to refill
-  first. So you can get there a turn before him and only draw. If it counted, the last move of a
-  race could ignore the water, and the rooms would need trying again.
-- **What if both finish on the same turn?** It's a dead heat. Nobody wins, and the room is run again.
-- **Does "neither can completely block the other" allow a partial block?** Here there's none on the
-  floor: they pass through each other. Ripples are the only way to delay the other waiter.
-- **Does a spill also cost your pace?** No. It costs one turn, and then you go on as you were.
-- **May he wait for you to move first?** Yes, for up to 30 turns, if he reckons that setting off would
-  cost him some of his lead. In room 6, type `l` and then only `h`: he stands at his door until turn
-  31. After that he must hurry, even if it costs him a race that he could have won. He could instead
-  give up waiting as soon as a position repeats, which would change how the later rooms play.
-- **Is "Carpet dry" about the turn or the whole race?** The turn, so it can come straight after
-  "Carpet wet". It could instead be left out once anyone has spilled in that race.
+None.
 
 ## Rules that must always hold
 1. His glass and mine obey the same arithmetic.
@@ -26,17 +12,41 @@ The brief leaves these open. Each has the answer that the game uses today.
 5. Neither of us can keep the other from the far table.
 6. The first to stand at the far table with a full glass wins.
 7. Every room can be won, though he looks ahead and never sees my choice.
-8. Every race ends, whatever I do.
+8. Every race ends, whatever I do. Turns that I take back are no part of it.
 9. A move takes me straight ahead by my pace, and never through a table or a wall.
+10. After going back, the race goes on exactly as if I had never made the moves that I took back.
+11. Advice is never wrong. Following hints wins on the turn named, no moves win sooner, and when I'm
+    told that it's too late, no moves win by turn 15.
+12. Asking for a hint never changes the race.
 
 ## Other rules
+- Finishing on the same turn is a dead heat. Nobody wins, and the room is run again.
+- The waiters pass through each other. Ripples are the only way to delay the other.
 - A ripple that arrives while you refill lands in the fresh glass. It's never enough to spill it.
 - The turn on which you refill passes without a question, since there's nothing to choose.
 - You stop on reaching the far table, with no bump.
-- `faster` at a run, `slower` at a standstill and a line that isn't understood cost no turn.
+- `faster` at a run, `slower` at a standstill and a line that isn't understood cost no turn. Each gets
+  one line saying so. A blank line in a race, or a move after its verdict, gets just the prompt.
 - He looks one turn ahead in room 1, and one more in each room after it. The same moves from you
   always get the same moves from him.
-- After 30 turns of one race he makes only moves that bring him nearer, so every race ends.
+- He may stand and wait for up to 30 turns of a race. After that he makes only moves that bring him
+  nearer, even if that costs him the race. Going back gives him those turns again.
 - Observations are numbered through the whole sitting. A glass is set each time he stops dead, even
   by a bump from a standstill, and each time a race ends. That has no effect on play.
+- "Carpet dry" is about the turn, so it can come straight after "Carpet wet".
+- Each going back gets one observation, and the observer likes it less in each room. His numbers run
+  on, glasses stay set, and he doesn't make an aside again.
+- If you spill within four turns of B's last dead stop, the observer refers you to it, once. He
+  doesn't if that stop has been taken back.
+- `back` and `back N` work after a verdict, except the win that ends the game. They never reach into
+  an earlier race. With nothing to take back, or an N that isn't the digits of a turn on which you
+  chose a move, one line says why and nothing changes.
+- Of the moves that win equally soon, a hint names the first of h, f, l, r, s. It makes no
+  observation. When it's too late it gives the last chance, and after a win it says that you've won.
+- The line after a winning verdict counts the hints that named a move, even the same one twice, and
+  the moves taken back, of which a refill isn't one. It's `Unaided.` if both are 0. Running a room
+  again keeps the counts, and the next room starts at 0.
+- A prompt offers `hint` during a race, and `back` when there's a move to take back.
+- Any answer comes within 3 seconds. Only a hint and the last chance need a search of your moves, so
+  starting up and a move that doesn't end the race never wait for one.
 - The end of the input ends the game, with exit code 0. Nothing is saved.
