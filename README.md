@@ -65,7 +65,8 @@ doesn't is only tested. So are reading your commands and printing the screens an
 - **His search.** In room N he looks N turns ahead, from the race as it stood before you chose. He
   picks a move that makes sure of the largest lead in turns to go, whatever you do in that time. He
   plays for that lead, so he may stand and wait, or pass up a certain win. After 30 turns he makes
-  only moves that bring him nearer, and takes the best of those.
+  only moves that bring him nearer, and takes the best of those. Of equally good moves he takes the
+  one with the least to go, then the one with the calmest water, then the first of h, f, l, r, s.
 - **Every race ends,** whatever you do, within 31 turns plus twice the room's longest distance.
 
 ## What's only tested
@@ -75,8 +76,7 @@ doesn't is only tested. So are reading your commands and printing the screens an
 - The screen. Tests put the waiters anywhere in any room, refilling or not, and read it back as a
   player would: the map, the glasses, the ripples on their way, every column of every row, and his
   water by his move. They compare that with what then happens, and do the same through drawn games.
-- How he chooses between equally good moves, and that only by replaying a few recorded races. In
-  each of rooms 3 to 6 there's one in which he stops dead when he could have walked on.
+- In each of rooms 3 to 6 there's a race in which he stops dead when he could have walked on.
 - The commands, and the numbers in the printed rules. The verdicts and the observations are compared
   with what happened, in close finishes and for every kind of move.
 

@@ -39,6 +39,12 @@ spec fn full_lead_after(course: Course, race: Race, his: Move, depth: Int) -> In
   min(hold, min(min(faster, slower), min(left, right)))
 }
 
+// Of two moves that make sure of the same lead, he takes the one for which this is less.
+spec fn tie_break(course: Course, race: Race, his: Move) -> (Int, Int, Int) {
+  him = race.him.after(course.floor, his, race.you.sent)
+  (course.turns_left(him), if him.glass is :full(tilt) { tilt.abs() } else { 0 }, Int(his))
+}
+
 // A move that isn't an option counts as holding, so by these three lemmas the real search loses
 // nothing when it skips one.
 proof fn every_move_has_an_option(course: Course, race: Race, depth: Int) {

@@ -25,6 +25,16 @@ pub fn choose(course: Course, race: Race, foresight: Foresight, turns_played: In
     }
   }
 
+  // That leaves no choice open, so a change to the search can't change how he plays.
+  claim is_considered(course, race.him, result, turns_played)
+  claim every move: Move {
+    if is_considered(course, race.him, move, turns_played)
+        and full_lead_after(course, race, move, foresight)
+          == full_lead_after(course, race, result, foresight) {
+      tie_break(course, race, result) <= tie_break(course, race, move)
+    }
+  }
+
   claim if turns_played >= 30 {
     course.turns_at_worst(race.him.after(course.floor, result, race.you.sent))
       < course.turns_at_worst(race.him)
@@ -36,7 +46,12 @@ pub fn choose(course: Course, race: Race, foresight: Foresight, turns_played: In
   best = moves.min_by(move => {
     next = race.him.after(course.floor, move, race.you.sent)
     lead = lead_after(course, race, move, foresight, Int.min_value(), Int.max_value())
-    (-lead, course.turns_to_go(next), if next.glass is :full(tilt) { tilt.abs() } else { 0 })
+    (
+      -lead,
+      course.turns_to_go(next),
+      if next.glass is :full(tilt) { tilt.abs() } else { 0 },
+      Int(move),
+    )
   })
 
   proof every_move_has_an_option(course, race, foresight)
@@ -51,14 +66,17 @@ pub fn choose(course: Course, race: Race, foresight: Foresight, turns_played: In
   chosen
 }
 
+spec fn is_considered(course: Course, him: Waiter, move: Move, turns_played: Int) -> Bool {
+  is_option(him, move)
+    and (turns_played < 30 or him.glass is :spilled or is_nearer(course, him, move))
+}
+
 // The moves that he chooses among.
 fn candidates(course: Course, him: Waiter, turns_played: Int) -> List<Move> {
   proved require not him.has_finished(course.floor)
   claim not result.is_empty()
   claim every move: Move {
-    result.has(move)
-      == (is_option(him, move)
-        and (turns_played < 30 or him.glass is :spilled or is_nearer(course, him, move)))
+    result.has(move) == is_considered(course, him, move, turns_played)
   }
 
   is_hurrying = turns_played >= patience and him.glass is :full(_)

@@ -20,14 +20,19 @@ fn plain_lead(course: Course, race: Race, his_move: Move, depth: Int) -> Int {
   leads.min() else panic("no moves")
 }
 
-test "his choice is as good as any that a full search finds" (opening: List<(Move, Move)>) {
-  course = Course.new(plan)
+fn unfinished_race(course: Course, opening: [(Move, Move)]) -> Race {
   var race = Race.new(course.floor)
   for (yours, his) in opening {
     next = race.after(course.floor, yours, his)
     if next.outcome(course.floor) is none { race = next }
   }
 
+  race
+}
+
+test "his choice is as good as any that a full search finds" (opening: List<(Move, Move)>) {
+  course = Course.new(plan)
+  race = unfinished_race(course, opening)
   for foresight in 1..=3 {
     chosen = choose(course, race, foresight, 0)
     best = Move.all.map(move => plain_lead(course, race, move, foresight)).max()
@@ -94,5 +99,21 @@ test "out of patience, he comes nearer on every turn that he isn't refilling" (m
     }
 
     race = next
+  }
+}
+
+test "of equally good moves he takes the nearest, then the calmest, then the first of h f l r s" (
+  opening: List<(Move, Move)>,
+) {
+  course = Course.new(plan)
+  race = unfinished_race(course, opening)
+  for foresight in 1..=3 {
+    best = Move.all.min_by(move => {
+      him = race.swapped().forecast(course.floor, move)
+      rocking = if him.glass is :full(tilt) { tilt.abs() } else { 0 }
+      (-plain_lead(course, race, move, foresight), course.turns_to_go(him), rocking)
+    })
+
+    expect best == choose(course, race, foresight, 0)
   }
 }
