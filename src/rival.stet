@@ -40,22 +40,32 @@ pub fn choose(course: Course, race: Race, foresight: Foresight, turns_played: In
       < course.turns_at_worst(race.him)
   }
 
-  moves = candidates(course, race.him, turns_played)
-
   // Among moves that are equally safe he prefers to get on, and then to have calm water.
-  best = moves.min_by(move => {
+  moves = candidates(course, race.him, turns_played).sorted_by(move => {
     next = race.him.after(course.floor, move, race.you.sent)
-    lead = lead_after(course, race, move, foresight, Int.min_value(), Int.max_value())
-    (
-      -lead,
-      course.turns_to_go(next),
-      if next.glass is :full(tilt) { tilt.abs() } else { 0 },
-      Int(move),
-    )
+    (course.turns_to_go(next), if next.glass is :full(tilt) { tilt.abs() } else { 0 }, Int(move))
   })
 
+  // In that order, a move is only searched far enough to tell whether it beats the best so far.
+  var chosen = moves.first() else panic("until he has finished, some move brings him nearer")
+  if moves.size > 1 {
+    var best = lead_after(course, race, chosen, foresight, Int.min_value(), Int.max_value())
+    for at in 1..moves.size {
+      invariant best == full_lead_after(course, race, chosen, foresight) and moves.has(chosen)
+      invariant every tried in moves[..at] {
+        full_lead_after(course, race, tried, foresight) < best
+          or (full_lead_after(course, race, tried, foresight) == best
+            and tie_break(course, race, chosen) <= tie_break(course, race, tried))
+      }
+
+      invariant moves[..at].has(chosen)
+
+      lead = lead_after(course, race, moves[at], foresight, best, Int.max_value())
+      if lead > best { (chosen, best) = (moves[at], lead) }
+    }
+  }
+
   proof every_move_has_an_option(course, race, foresight)
-  chosen = best else panic("until he has finished, some move brings him nearer")
   prove if turns_played >= 30 {
     course.turns_at_worst(race.him.after(course.floor, chosen, race.you.sent))
       < course.turns_at_worst(race.him)
