@@ -116,7 +116,7 @@ proof fn some_option_is_nearer(course: Course, him: Waiter) {
   }
 }
 
-fn is_option(waiter: Waiter, move: Move) -> Bool {
+pub fn is_option(waiter: Waiter, move: Move) -> Bool {
   if waiter.glass is :spilled { move == :hold } else { waiter.stride.allows(move) }
 }
 
