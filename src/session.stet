@@ -131,7 +131,8 @@ pub fn Session.answer(edit self, line: Str) -> List<Text> {
     :again => @enter(@room)
     :blank if outcome is some(last) => @enter(@room_after(last))
     :move(move) if outcome is none => @attempt(move)
-    :move(_) | :blank | :unknown => [@prompt()]
+    :move(_) | :blank => [@prompt()]
+    :unknown => ["That line isn't understood.", @prompt()]
   }
 }
 

@@ -37,6 +37,14 @@ test "a line that isn't a possible move costs no turn" {
   expect session.race == before and session.turns_played == 0
 }
 
+test "a line that isn't understood is told so, in a race or after it, and a blank one isn't" {
+  var session = Session.new(:breakfast_room)
+  expect session.answer(" ") == [session.prompt()]
+  expect session.answer("dance") == ["That line isn't understood.", session.prompt()]
+  _ = session.type_keys("frlfshhlr")
+  expect session.answer("dance") == ["That line isn't understood.", session.prompt()]
+}
+
 test "a win leads to the next room" {
   var session = Session.new(:breakfast_room)
   expect session.type_keys("frlfshhlr").contains("You win.")
