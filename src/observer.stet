@@ -10,18 +10,21 @@ import ./water { Ripple }
 // A spill this soon after he has stopped dead refers the reader back to that observation.
 const memory_turns = 4
 
+// A dead stop of B's, and the observation that recorded it.
+data Stop { turn: Int, observation: Int }
+
 pub type Observer {
   count: Int = 0,
   glasses_set: Int = 2,
   asides_made: Map<Room, Int> = Map(),  // has an entry for each room that has been entered
-  last_stop: Int? = none,               // the observation in which B last stopped, in this race
+  last_stop: Stop? = none,              // in this race, as it now stands
   has_seen_passing: Bool = false,
 }
 
 pub fn Observer.new() -> Observer { Observer {} }
 
 // One turn, as it was chosen.
-pub data Turn { before: Race, your_move: Move, his_move: Move }
+pub data Turn { number: Int, before: Race, your_move: Move, his_move: Move }
 
 table Deed     | words: Str {
   refilled     | "refilled"
@@ -73,9 +76,9 @@ pub fn Observer.note_turn(edit self, room: Room, floor: Floor, turn: Turn) -> Li
 
   if after.you.glass is :spilled {
     notes.push(spill("A", "B", before.you, after.you.sent))
-    if @last_stop.take() is some(number) and @count - number < memory_turns {
+    if @last_stop.take() is some(stop) and turn.number - stop.turn <= memory_turns {
       // With a capital, this would look like a new observation if the line broke after "See".
-      notes.push("See observation {number}.")
+      notes.push("See observation {stop.observation}.")
     }
   }
 
@@ -85,7 +88,7 @@ pub fn Observer.note_turn(edit self, room: Room, floor: Floor, turn: Turn) -> Li
   if his is :paused | :bumped_table | :bumped_wall {
     if is_quiet { notes.push("Carpet dry.") }
     notes.push(@set_another_glass())
-    @last_stop = @count + 1
+    @last_stop = Stop { turn: turn.number, observation: @count + 1 }
     is_quiet = false
   }
 
@@ -108,6 +111,12 @@ fn spill(subject: Str, other: Str, waiter: Waiter, own: Ripple) -> Text {
   } else {
     "Subject {other}'s ripple took Subject {subject}'s water over the rim."
   }
+}
+
+// That turn and those after it have been taken back. He remembers them, but no longer cites them.
+pub fn Observer.note_going_back(edit self, room: Room, turn: Int) -> List<Text> {
+  if @last_stop is some(stop) and stop.turn >= turn { @last_stop = none }
+  @record(["Subject A went back to turn {turn}.", remarks.on_going_back(room)])
 }
 
 pub fn Observer.note_finish(edit self, room: Room, outcome: Outcome) -> List<Text> {

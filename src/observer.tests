@@ -9,8 +9,8 @@ const plan = """
 fn observed(turns: [(Move, Move)]) -> List<Text> {
   floor = Floor.new(plan)
   var observer = Observer.new(), race = Race.new(floor), notes = List<Text>()
-  for (your_move, his_move) in turns {
-    turn = Turn { before: race, your_move, his_move }
+  for at, (your_move, his_move) in turns {
+    turn = Turn { number: at + 1, before: race, your_move, his_move }
     notes.push(observer.note_turn(:breakfast_room, floor, turn).join(" "))
     race = race.after(floor, your_move, his_move)
   }
@@ -39,6 +39,48 @@ test "a spill soon after his pause refers back to it" {
   expect notes[3].ends_with(
     "Subject B's ripple took Subject A's water over the rim. See observation 3."
   )
+}
+
+// He pauses on turn 3. This returns the observation of your spill on a later turn, once you've gone
+// back to the turn given, if any.
+fn spill_after_pause(spill_turn: Int, back_to: Int?) -> Text {
+  floor = Floor.new(plan)
+  start = Race.new(floor)
+  walking = Waiter { ..start.him, stride: start.him.stride.step(floor, :faster).stride }
+  pause = Turn {
+    number: 3,
+    before: Race { ..start, him: walking },
+    your_move: :hold,
+    his_move: :slower,
+  }
+
+  brimming = Race { ..start, you: Waiter { ..start.you, glass: :full(3) } }
+  lurch = Turn { number: spill_turn, before: brimming, your_move: :faster, his_move: :hold }
+
+  var observer = Observer.new()
+  _ = observer.note_turn(:breakfast_room, floor, pause)
+  if back_to is some(turn) { _ = observer.note_going_back(:breakfast_room, turn) }
+  observer.note_turn(:breakfast_room, floor, lurch).join(" ")
+}
+
+test "a spill refers back to his pause for four turns" {
+  turn = each(4..=8)
+  expect spill_after_pause(turn, none).ends_with("See observation 1.") == (turn <= 7)
+}
+
+test "after going back, a spill refers to his pause only if that wasn't taken back" {
+  turn = each(1..=5)
+  expect spill_after_pause(5, turn).contains("See observation") == (turn > 3)
+}
+
+test "going back gets one observation, which is different in each room" {
+  notes = Room.all.map(room => {
+    var observer = Observer.new()
+    observer.note_going_back(room, 5).join(" ")
+  })
+
+  expect notes.all(note => note.starts_with("Observation 1. Subject A went back to turn 5. "))
+  expect notes.all(note => note.count("Observation") == 1) and Set.of(notes).size == Room.all.size
 }
 
 test "no aside is made twice" {
@@ -93,8 +135,20 @@ test "what a subject is said to have done is what he did, for any move from anyw
     if not stride.allows(move) { continue }
     was = Waiter { ..start.you, stride }
     now = was.after(floor, move, 0)
-    as_you = Turn { before: Race { ..start, you: was }, your_move: move, his_move: :hold }
-    as_him = Turn { before: Race { ..start, him: was }, your_move: :hold, his_move: move }
+    as_you = Turn {
+      number: 1,
+      before: Race { ..start, you: was },
+      your_move: move,
+      his_move: :hold,
+    }
+
+    as_him = Turn {
+      number: 1,
+      before: Race { ..start, him: was },
+      your_move: :hold,
+      his_move: move,
+    }
+
     for (subject, turn) in [("Subject A ", as_you), ("Subject B ", as_him)] {
       var observer = Observer.new()
       note = observer.note_turn(:breakfast_room, floor, turn).join(" ")

@@ -81,6 +81,15 @@ pub fn asides(room: Room) -> List<Str> {
 // He makes this remark the first time that the two waiters share a square.
 pub const on_passing = "Subject A reports a smell of starch, and a murmured apology."
 
+pub table on_going_back(room: Room) -> Str {
+  :breakfast_room => "Irregular, but there is no rule against it."
+  :palm_court     => "The water ran back as well. I would rather it had not."
+  :grill_room     => "My notes did not go back. I have asked Subject A not to do that."
+  :banquet_hall   => "The clock went with Subject A, and left me here. This must stop."
+  :winter_garden  => "I remember all of what has now not happened. It hurts. Please stop."
+  :unlisted_room  => "No. I had carried it all that way. Do not make me walk it again."
+}
+
 pub fn closing(room: Room, outcome: Outcome) -> Str {
   match outcome {
     :you_won => on_your_win(room)

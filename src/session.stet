@@ -194,7 +194,7 @@ fn Session.play_turn(edit self, your_move: Move) -> List<Text> {
   claim @race == (old @race).after(@course.floor, your_move, his)
 
   his_move = rival.choose(@course, @race, @room.foresight, @turns_played)
-  turn = Turn { before: @race, your_move, his_move }
+  turn = Turn { number: @turns_played + 1, before: @race, your_move, his_move }
   @race = @race.after(@course.floor, your_move, his_move)
   @turns_played += 1
   @observer.note_turn(@room, @course.floor, turn)
