@@ -40,7 +40,11 @@ This is the first room after `f`, `r` and `l`:
     r  right   1 south               +3   +1   +1 = +5 SPILL      9
     s  slower  nowhere, face east    +3   +1   +2 = +6 SPILL      7
     His water, by his move: h SPILL, f SPILL, l -1, r -3, s -2
-    Your move? Type h, f, l, r, s, or help, again or quit.
+    Your move? Type h, f, l, r, s, or back, help, again or quit.
+
+## Learning from a lost race
+- `back` takes back your last move, and `back 5` returns to turn 5 of this race. Both work after a
+  verdict too, unless it ended the game. The observer remembers.
 
 ## What's proved
 These hold for any position and any moves, as long as the program doesn't panic or hang. That it

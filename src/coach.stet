@@ -11,12 +11,15 @@ pub const last_turn = 15
 // All that the rest of a race depends on, in a given room.
 pub data Position { race: Race, turns_played: Int }
 
+// The turn that's about to be played.
+pub fn Position.turn(self) -> Int { @turns_played + 1 }
+
 pub data Hint { move: Move, winning_turn: Int }
 
 // The move that wins soonest. This is none if it's too late.
 pub fn hint(course: Course, foresight: Foresight, position: Position) -> Hint? {
   // An early deadline leaves few moves to try, so the searches that fail first cost little.
-  for deadline in position.turns_played + 1..last_turn + 1 {
+  for deadline in position.turn()..last_turn + 1 {
     if winning_move(course, foresight, position, deadline) is some(move) {
       return Hint { move, winning_turn: deadline }
     }
@@ -28,7 +31,7 @@ pub fn hint(course: Course, foresight: Foresight, position: Position) -> Hint? {
 // The first move, in the order h, f, l, r, s, with which you can win on or before that turn.
 fn winning_move(course: Course, foresight: Foresight, position: Position, deadline: Int) -> Move? {
   race = position.race
-  turn = position.turns_played + 1
+  turn = position.turn()
 
   // His search takes nearly all the time, so it's only run if you could still arrive by then.
   moves = Move.all.filter(move => {

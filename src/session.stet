@@ -1,5 +1,6 @@
 // One sitting at the terminal: it takes the player's lines, and returns the lines to print.
 import ./board
+import ./coach { Position }
 import ./course { Course }
 import ./observer { Observer, Turn }
 import ./race { Outcome, Race }
@@ -23,9 +24,20 @@ const rules = """
 
   "To go" is the fewest turns left if nothing more is spilled. The doors are
   equally far, so time your lurches to calm your water and upset his.
+
+  Type back to take back your last move, or back 5 to return to turn 5, even
+  after a verdict.
   """
 
-type Command = move(Move) | blank | again | help | quit | unknown
+type Command =
+  | move(Move)
+  | back
+  | back_to(Int?)  // none if what follows the word isn't a number
+  | blank
+  | again
+  | help
+  | quit
+  | unknown
 
 fn parse(line: Str) -> Command {
   word = line.trim().lower_ascii()
@@ -33,8 +45,13 @@ fn parse(line: Str) -> Command {
     if word == move.key() or word == move.name { return :move(move) }
   }
 
+  if word.strip_prefix("back") is some(rest) and rest != rest.trim_start() {
+    return :back_to(rest.trim_start().parse_digits(10))
+  }
+
   match word {
     "" => :blank
+    "back" => :back
     "again" => :again
     "help" | "?" => :help
     "quit" | "q" => :quit
@@ -47,6 +64,7 @@ pub type Session {
   course: Course,
   race: Race,
   turns_played: Int,
+  choices: List<Position>,  // where you chose each move of this race, as it now stands
   observer: Observer,
   pub readonly is_over: Bool,
 }
@@ -95,7 +113,15 @@ pub fn Session.new(room: Room) -> Session {
 
   course = Course.new(room.plan)
   race = Race.new(course.floor)
-  Session { room, course, race, turns_played: 0, observer: Observer.new(), is_over: false }
+  Session {
+    room,
+    course,
+    race,
+    turns_played: 0,
+    choices: [],
+    observer: Observer.new(),
+    is_over: false,
+  }
 }
 
 pub fn Session.greet(edit self) -> List<Text> {
@@ -118,6 +144,7 @@ pub fn Session.answer(edit self, line: Str) -> List<Text> {
     :blank if ended == :you_won => @is_at_start_of(@room) and Int(@room) == Int(before.room) + 1
     :blank if ended is not none => @is_at_start_of(before.room)
     :again => @is_at_start_of(before.room)
+    :back | :back_to(_) => true
     else => @stands_as(before)
   }
 
@@ -129,6 +156,8 @@ pub fn Session.answer(edit self, line: Str) -> List<Text> {
     }
     :help => rules_lines() + [""] + @screen()
     :again => @enter(@room)
+    :back => @go_back(@choices.last()?.turn())
+    :back_to(turn) => @go_back(turn)
     :blank if outcome is some(last) => @enter(@room_after(last))
     :move(move) if outcome is none => @attempt(move)
     :move(_) | :blank => [@prompt()]
@@ -166,6 +195,7 @@ fn Session.attempt(edit self, move: Move) -> List<Text> {
     return [reason, @prompt()]
   }
 
+  @choices.push(@position())
   var lines: List<Text> = [""]
   lines.append(@play_turn(move))
 
@@ -200,6 +230,25 @@ fn Session.play_turn(edit self, your_move: Move) -> List<Text> {
   @observer.note_turn(@room, @course.floor, turn)
 }
 
+fn Session.position(self) -> Position { Position { race: @race, turns_played: @turns_played } }
+
+fn Session.go_back(edit self, turn: Int?) -> List<Text> {
+  if @choices.is_empty() {
+    return ["There's no move to take back in this race.", @prompt()]
+  }
+
+  at = @choices.find_where(choice => choice.turn() == turn)
+    else return ["That isn't a turn on which you chose a move in this race.", @prompt()]
+
+  position = @choices[at]
+  @choices.truncate(at)
+  @race = position.race
+  @turns_played = position.turns_played
+  var lines: List<Text> = [""]
+  lines.append(@observer.note_going_back(@room, position.turn()))
+  lines + [""] + @screen()
+}
+
 fn Session.screen(self) -> List<Text> {
   if @race.outcome(@course.floor) is some(outcome) {
     lines = board.map_lines(@course.floor, @race) + [verdict(outcome, @turns_played)]
@@ -223,9 +272,11 @@ fn Session.prompt(self) -> Text {
   match @race.outcome(@course.floor) {
     none => {
       keys = Move.all.filter(move => @race.you.stride.allows(move)).map(move => move.key())
-      "Your move? Type {keys.join(", ")}, or help, again or quit."
+      back = if @choices.is_empty() { "" } else { "back, " }
+      "Your move? Type {keys.join(", ")}, or {back}help, again or quit."
     }
-    some(:you_won) => "Press Enter for the {@room_after(:you_won).title}, or type again or quit."
-    some(:he_won | :dead_heat) => "Press Enter to try this room again, or type quit."
+    some(:you_won) =>
+      "Press Enter for the {@room_after(:you_won).title}, or type back, again or quit."
+    some(:he_won | :dead_heat) => "Press Enter to try this room again, or type back or quit."
   }
 }

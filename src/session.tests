@@ -17,17 +17,24 @@ test "a move is its letter or its name, in either case" {
 }
 
 test parse {
-  "h"      => :move(:hold)
-  "l"      => :move(:left)
-  "r"      => :move(:right)
-  "s"      => :move(:slower)
-  "slower" => :move(:slower)
-  " "      => :blank
-  "again"  => :again
-  "help"   => :help
-  "?"      => :help
-  "quit"   => :quit
-  "q"      => :quit
+  "h"         => :move(:hold)
+  "l"         => :move(:left)
+  "r"         => :move(:right)
+  "s"         => :move(:slower)
+  "slower"    => :move(:slower)
+  " "         => :blank
+  "again"     => :again
+  "back"      => :back
+  " BACK "    => :back
+  "Back  12 " => :back_to(12)
+  "back x"    => :back_to(none)
+  "back -1"   => :back_to(none)
+  "back 1 2"  => :back_to(none)
+  "back5"     => :unknown
+  "help"      => :help
+  "?"         => :help
+  "quit"      => :quit
+  "q"         => :quit
 }
 
 test "a line that isn't a possible move costs no turn" {
@@ -48,7 +55,7 @@ test "a line that isn't understood is told so, in a race or after it, and a blan
 test "a win leads to the next room" {
   var session = Session.new(:breakfast_room)
   expect session.type_keys("frlfshhlr").contains("You win.")
-  expect session.type_keys("h") == "Press Enter for the Palm Court, or type again or quit."
+  expect session.type_keys("h") == "Press Enter for the Palm Court, or type back, again or quit."
   expect session.answer("").join("\n").contains("Room 2 of 6, Palm Court, turn 1")
 }
 
@@ -64,7 +71,7 @@ test "a dead heat is nobody's win, and leads to the same room" {
   expect session.type_keys("lfrfrslffhl").contains("Nobody wins.")
   expect session.screen().last_items(2).join("\n") == """
     You both get a full glass to the far table, in 12 turns. Nobody wins.
-    Press Enter to try this room again, or type quit.
+    Press Enter to try this room again, or type back or quit.
     """
   expect session.answer("").join("\n").contains("Grill Room, turn 1")
 }
@@ -135,7 +142,7 @@ test "a change of pace that can't be made is refused with its reason, and isn't 
   expect session.type_keys("s")
     == "You're already still.\nYour move? Type h, f, l, r, or help, again or quit."
   expect session.type_keys("frlff")
-    == "You're already running.\nYour move? Type h, l, r, s, or help, again or quit."
+    == "You're already running.\nYour move? Type h, l, r, s, or back, help, again or quit."
 }
 
 test "the rules on the first screen give the numbers that the game uses" {
@@ -196,7 +203,8 @@ test "what a move's row says is what happens" (room: Room, moves: List<Move>) {
   }
 }
 
-type Line = move(Move) | blank | again | help | other(Text)
+type Line = move(Move) | back | back_to(SmallTurn) | blank | again | help | other(Text)
+type SmallTurn = Int where 0 <= it <= 8
 
 test "whatever is typed, the answer fits 80 columns and ends in a question" (
   room: Room,
@@ -206,6 +214,8 @@ test "whatever is typed, the answer fits 80 columns and ends in a question" (
   for line in lines {
     answer = session.answer(match line {
       :move(move) => move.key()
+      :back => "back"
+      :back_to(turn) => "back {turn}"
       :blank => ""
       :again => "again"
       :help => "help"
@@ -236,4 +246,119 @@ test "a reference to an earlier observation isn't printed as if it were a new on
 
   expect printed.join(" ").contains("See observation 4.")
   expect printed.count(line => line.starts_with("Observation 4.")) == 1
+}
+
+const nothing_to_take_back = "There's no move to take back in this race."
+const not_a_choice = "That isn't a turn on which you chose a move in this race."
+
+// The line gets one line and the prompt, and changes nothing, even for the observer.
+fn Session.expect_refuses(edit self, line: Str, reason: Str) {
+  before = copy self
+  expect @answer(line) == [reason, before.prompt()] and self == before
+}
+
+test "back N after a verdict makes the next observation, and shows that turn as it was" {
+  var session = Session.new(:breakfast_room)
+  _ = session.greet()
+  turn_5 = session.type_keys("frlf").cut_text("\n\n+").1 else panic("no map")
+  ending = session.type_keys("hslr")
+  expect ending.contains("in 9 turns. Nobody wins.") and ending.contains("Observation 11. ")
+
+  answer = session.answer("back 5").join("\n")
+  expect answer.starts_with("\nObservation 12. Subject A went back to turn 5.")
+  expect answer.count("Observation") == 1 and answer.cut_text("\n\n+").1 == turn_5
+
+  // The dead heat's glass is still set.
+  won = session.type_keys("shhlr").replace("\n", " ")
+  expect won.contains("in 9 turns. You win.") and won.contains("Four glasses now set.")
+}
+
+test "back takes back a move with its refill, and back N needs a turn on which you chose" {
+  var session = Session.new(:breakfast_room)
+  expect session.type_keys("frlfh").contains("Breakfast Room, turn 7")
+  for turn in ["6", "7", "0", "x", "99999999999999999999"] {
+    session.expect_refuses("back {turn}", not_a_choice)
+  }
+
+  expect session.answer("back").join("\n").contains("Breakfast Room, turn 5")
+  session.expect_refuses("back 5", not_a_choice)
+}
+
+test "going back never reaches into an earlier race or room" {
+  var session = Session.new(:breakfast_room)
+  line = each("back", "back 1")
+  _ = session.type_keys("f")
+  _ = session.answer("again")
+  session.expect_refuses(line, nothing_to_take_back)
+  _ = session.type_keys("frlfshhlr")
+  expect session.answer("").join("\n").contains("Palm Court, turn 1")
+  session.expect_refuses(line, nothing_to_take_back)
+}
+
+test "a win that's taken back no longer opens the next room" {
+  var session = Session.new(:breakfast_room)
+  _ = session.type_keys("frlfshhlr")
+  expect session.answer("back").join("\n").contains("Breakfast Room, turn 9")
+  expect session.answer("") == [session.prompt()] and session.room == :breakfast_room
+}
+
+test "going back gives him back his patience" {
+  var session = Session.new(:unlisted_room), races = List<Race>()
+  _ = session.type_keys("lhhh")
+  for _ in 0..27 {
+    expect session.race.him.stride.square == session.course.floor.his_door
+    _ = session.type_keys("h")
+    races.push(session.race)
+  }
+
+  expect session.position().turn() == 32 and session.race.him.stride.pace == 1
+  _ = session.answer("back 5")
+  for race in races {
+    _ = session.type_keys("h")
+    expect session.race == race
+  }
+}
+
+type Step = move(Move) | back | back_to(SmallTurn)
+
+// The model keeps only the moves that stand, and types them into a new game.
+test "after going back, the game is as if you had never made the moves that you took back" (
+  room: Room,
+  steps: List<Step>,
+) {
+  var session = Session.new(room), standing = List<(Int, Move)>()
+  for step in steps {
+    match step {
+      :move(move) => {
+        turn = session.turns_played + 1
+        _ = session.answer(move.key())
+        if session.turns_played >= turn { standing.push((turn, move)) }
+      }
+      :back => {
+        _ = session.answer("back")
+        _ = standing.pop()
+      }
+      :back_to(turn) => {
+        _ = session.answer("back {turn}")
+        if standing.any(made => made.0 == turn) { standing.retain(made => made.0 < turn) }
+      }
+    }
+
+    if session.is_over { return }
+  }
+
+  var fresh = Session.new(room)
+  for (_, move) in standing { _ = fresh.answer(move.key()) }
+  expect session.position() == fresh.position() and session.choices == fresh.choices
+}
+
+test "the observer refers you to a turn that stands, and not to one that you took back" {
+  // He pauses on turn 3, in observation 4, and both lines of play end in a spill of yours.
+  (back, keys, is_cited) = each(("back 5", "rff", true), ("back 1", "lfh", false))
+  var session = Session.new(:banquet_hall)
+  _ = session.greet()
+  _ = session.type_keys("frlr")
+  _ = session.answer(back)
+  answer = session.type_keys(keys).replace("\n", " ")
+  expect answer.contains("Subject A refilled.") and answer.contains("See observation") == is_cited
 }
