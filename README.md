@@ -45,6 +45,10 @@ This is the first room after `f`, `r` and `l`:
 ## Learning from a lost race
 - `back` takes back your last move, and `back 5` returns to turn 5 of this race. Both work after a
   verdict too, unless it ended the game. The observer remembers.
+- After a loss or a dead heat you're told your last chance: the latest turn on which some moves would
+  still have won by turn 15, against him as he really plays.
+
+Turn 15 limits only the advice. A later win still counts.
 
 ## What's proved
 These hold for any position and any moves, as long as the program doesn't panic or hang. That it

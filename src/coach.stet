@@ -28,6 +28,11 @@ pub fn hint(course: Course, foresight: Foresight, position: Position) -> Hint? {
   none
 }
 
+// The latest of these positions from which you could still have won.
+pub fn last_chance(course: Course, foresight: Foresight, positions: [Position]) -> Position? {
+  positions.last_where(position => winning_move(course, foresight, position, last_turn) is not none)
+}
+
 // The first move, in the order h, f, l, r, s, with which you can win on or before that turn.
 fn winning_move(course: Course, foresight: Foresight, position: Position, deadline: Int) -> Move? {
   race = position.race

@@ -42,9 +42,10 @@ table winning_line(room: Room) -> Str {
   :unlisted_room  => "frlfslrfhrsf"
 }
 
-test "every room can be won" {
+test "every room can be won by turn 15, so a lost race always had a last chance" {
   room = each(Room.all)
-  expect outcome(room, play_line(room, winning_line(room))) == :you_won
+  history = play_line(room, winning_line(room))
+  expect outcome(room, history) == :you_won and history.size - 1 <= 15
 }
 
 test "no room is won by hurrying with no thought for the water" {

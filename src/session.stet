@@ -26,7 +26,8 @@ const rules = """
   equally far, so time your lurches to calm your water and upset his.
 
   Type back to take back your last move, or back 5 to return to turn 5, even
-  after a verdict.
+  after a verdict. If you don't win, you're told your last chance to have won
+  by turn 15. That limit is only for advice, and a later win still counts.
   """
 
 type Command =
@@ -251,7 +252,8 @@ fn Session.go_back(edit self, turn: Int?) -> List<Text> {
 
 fn Session.screen(self) -> List<Text> {
   if @race.outcome(@course.floor) is some(outcome) {
-    lines = board.map_lines(@course.floor, @race) + [verdict(outcome, @turns_played)]
+    var lines = board.map_lines(@course.floor, @race) + [verdict(outcome, @turns_played)]
+    if outcome != :you_won { lines.push(@last_chance()) }
     return if @is_over { lines } else { lines + [@prompt()] }
   }
 
@@ -266,6 +268,13 @@ fn verdict(outcome: Outcome, turns: Int) -> Text {
     :he_won => "He gets a full glass to the far table first, in {turns} turns. You lose."
     :dead_heat => "You both get a full glass to the far table, in {turns} turns. Nobody wins."
   }
+}
+
+fn Session.last_chance(self) -> Text {
+  chance = coach.last_chance(@course, @room.foresight, @choices)
+    else panic("every room can be won in time from its first turn")
+  turn = chance.turn()
+  "Your last chance to win by turn {coach.last_turn} was turn {turn}: type back {turn}."
 }
 
 fn Session.prompt(self) -> Text {

@@ -69,8 +69,9 @@ test "a loss leads to the same room" {
 test "a dead heat is nobody's win, and leads to the same room" {
   var session = Session.new(:grill_room)
   expect session.type_keys("lfrfrslffhl").contains("Nobody wins.")
-  expect session.screen().last_items(2).join("\n") == """
+  expect session.screen().last_items(3).join("\n") == """
     You both get a full glass to the far table, in 12 turns. Nobody wins.
+    Your last chance to win by turn 15 was turn 7: type back 7.
     Press Enter to try this room again, or type back or quit.
     """
   expect session.answer("").join("\n").contains("Grill Room, turn 1")
@@ -110,6 +111,8 @@ test "what a verdict says is what happened, however close the finish" (
 ) {
   var session = Session.new(:breakfast_room)
   course = Course.new(session.room.plan)
+  _ = session.type_keys("frlfshhlr")  // A loss needs an earlier chance to point to.
+  session.turns_played = 0
   session.race = Race { you: you.waiter(course), him: him.waiter(course) }
   var history: List<Race> = [session.race]
   while session.race.outcome(course.floor) is none {
@@ -120,7 +123,8 @@ test "what a verdict says is what happened, however close the finish" (
   }
 
   // It's taken at its word, so the water counts only if it speaks of a full glass.
-  said = session.screen().last_items(2)[0]
+  said: Text =
+    session.screen().first_where(line => line.contains(" far table")) else panic("no verdict")
   is_there = history.map(race => [race.you, race.him].map(waiter => {
     waiter.stride.square == course.floor.far_table
       and (waiter.glass is :full(_) or not said.contains("full glass"))
@@ -361,4 +365,34 @@ test "the observer refers you to a turn that stands, and not to one that you too
   _ = session.answer(back)
   answer = session.type_keys(keys).replace("\n", " ")
   expect answer.contains("Subject A refilled.") and answer.contains("See observation") == is_cited
+}
+
+fn last_chance_was(turn: Int) -> Text {
+  "Your last chance to win by turn 15 was turn {turn}: type back {turn}."
+}
+
+test "the last chance comes between the prompt and a verdict that isn't a win" {
+  set_time_limit(120s)
+  (room, keys, ending, turn) = each(
+    (Room.breakfast_room, "frlfhslr", "in 9 turns. Nobody wins.", 5),
+    (Room.palm_court, "lffrsfhsrlhr", "in 13 turns. Nobody wins.", 10),
+    (Room.unlisted_room, "rflfrslfrl", "in 13 turns. You lose.", 1),
+  )
+
+  var session = Session.new(room)
+  expect session.type_keys(keys).ends_with("{ending}\n{last_chance_was(turn)}\n{session.prompt()}")
+  expect session.answer("back {turn}").join("\n").contains("{room.title}, turn {turn}\n")
+  if turn == 1 { session.expect_refuses("back", nothing_to_take_back) }
+}
+
+test "the last chance is in the race as it now stands" {
+  var session = Session.new(:breakfast_room)
+  expect session.type_keys("frlfhslr").contains(last_chance_was(5))
+  _ = session.answer("back 2")
+  _ = session.type_keys("h".repeat(20))
+  expect session.answer("help").has(last_chance_was(2))
+}
+
+test "the rules on the first screen explain the new words, and give the limit on advice" {
+  expect rules.contains(each("Type back ", " back 5 ", "by turn {coach.last_turn}."))
 }
