@@ -40,13 +40,15 @@ This is the first room after `f`, `r` and `l`:
     r  right   1 south               +3   +1   +1 = +5 SPILL      9
     s  slower  nowhere, face east    +3   +1   +2 = +6 SPILL      7
     His water, by his move: h SPILL, f SPILL, l -1, r -3, s -2
-    Your move? Type h, f, l, r, s, or back, help, again or quit.
+    Your move? Type h, f, l, r, s, or hint, back, help, again or quit.
 
 ## Learning from a lost race
 - `back` takes back your last move, and `back 5` returns to turn 5 of this race. Both work after a
   verdict too, unless it ended the game. The observer remembers.
-- After a loss or a dead heat you're told your last chance: the latest turn on which some moves would
-  still have won by turn 15, against him as he really plays.
+- `hint` names the move that wins soonest, against him as he really plays, if you can still win by
+  turn 15. It plays no turn.
+- If you can't, it gives your last chance: the latest turn on which some moves would still have won
+  by turn 15. You're also told that after a loss or a dead heat.
 
 Turn 15 limits only the advice. A later win still counts.
 

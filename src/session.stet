@@ -26,14 +26,16 @@ const rules = """
   equally far, so time your lurches to calm your water and upset his.
 
   Type back to take back your last move, or back 5 to return to turn 5, even
-  after a verdict. If you don't win, you're told your last chance to have won
-  by turn 15. That limit is only for advice, and a later win still counts.
+  after a verdict. Type hint for the move that wins soonest. Once it's too late,
+  you're told the turn that was your last chance. This advice is only about
+  winning by turn 15. A later win still counts.
   """
 
 type Command =
   | move(Move)
   | back
   | back_to(Int?)  // none if what follows the word isn't a number
+  | hint
   | blank
   | again
   | help
@@ -53,6 +55,7 @@ fn parse(line: Str) -> Command {
   match word {
     "" => :blank
     "back" => :back
+    "hint" => :hint
     "again" => :again
     "help" | "?" => :help
     "quit" | "q" => :quit
@@ -159,6 +162,7 @@ pub fn Session.answer(edit self, line: Str) -> List<Text> {
     :again => @enter(@room)
     :back => @go_back(@choices.last()?.turn())
     :back_to(turn) => @go_back(turn)
+    :hint => [@give_hint(), @prompt()]
     :blank if outcome is some(last) => @enter(@room_after(last))
     :move(move) if outcome is none => @attempt(move)
     :move(_) | :blank => [@prompt()]
@@ -250,6 +254,16 @@ fn Session.go_back(edit self, turn: Int?) -> List<Text> {
   lines + [""] + @screen()
 }
 
+fn Session.give_hint(self) -> Text {
+  outcome = @race.outcome(@course.floor)
+  if outcome == :you_won { return "You have already won." }
+  if outcome is none and coach.hint(@course, @room.foresight, @position()) is some(hint) {
+    return "Hint: {hint.move.key()} ({hint.move.name}) can win on turn {hint.winning_turn}."
+  }
+
+  "Too late. {@last_chance()}"
+}
+
 fn Session.screen(self) -> List<Text> {
   if @race.outcome(@course.floor) is some(outcome) {
     var lines = board.map_lines(@course.floor, @race) + [verdict(outcome, @turns_played)]
@@ -282,7 +296,7 @@ fn Session.prompt(self) -> Text {
     none => {
       keys = Move.all.filter(move => @race.you.stride.allows(move)).map(move => move.key())
       back = if @choices.is_empty() { "" } else { "back, " }
-      "Your move? Type {keys.join(", ")}, or {back}help, again or quit."
+      "Your move? Type {keys.join(", ")}, or hint, {back}help, again or quit."
     }
     some(:you_won) =>
       "Press Enter for the {@room_after(:you_won).title}, or type back, again or quit."

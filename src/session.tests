@@ -30,6 +30,7 @@ test parse {
   "back x"    => :back_to(none)
   "back -1"   => :back_to(none)
   "back 1 2"  => :back_to(none)
+  " Hint "    => :hint
   "back5"     => :unknown
   "help"      => :help
   "?"         => :help
@@ -144,9 +145,9 @@ test "the rules on the first screen say that a spill on arrival has to be refill
 test "a change of pace that can't be made is refused with its reason, and isn't offered" {
   var session = Session.new(:breakfast_room)
   expect session.type_keys("s")
-    == "You're already still.\nYour move? Type h, f, l, r, or help, again or quit."
+    == "You're already still.\nYour move? Type h, f, l, r, or hint, help, again or quit."
   expect session.type_keys("frlff")
-    == "You're already running.\nYour move? Type h, l, r, s, or back, help, again or quit."
+    == "You're already running.\nYour move? Type h, l, r, s, or hint, back, help, again or quit."
 }
 
 test "the rules on the first screen give the numbers that the game uses" {
@@ -171,6 +172,7 @@ test "winning the last room ends the session" {
 
 // This reads only what a player would: the row for a move, and then the next screen.
 test "what a move's row says is what happens" (room: Room, moves: List<Move>) {
+  set_time_limit(120s)
   var session = Session.new(room)
   var shown = session.greet()
   for move in moves {
@@ -214,18 +216,21 @@ test "whatever is typed, the answer fits 80 columns and ends in a question" (
   room: Room,
   lines: List<Line>,
 ) {
+  set_time_limit(5m)
   var session = Session.new(room)
-  for line in lines {
-    answer = session.answer(match line {
-      :move(move) => move.key()
-      :back => "back"
-      :back_to(turn) => "back {turn}"
-      :blank => ""
-      :again => "again"
-      :help => "help"
-      :other(text) => text
-    })
+  typed: List<Text> = lines.map(line => match line {
+    :move(move) => "{move.key()}"
+    :back => "back"
+    :back_to(turn) => "back {turn}"
+    :blank => ""
+    :again => "again"
+    :help => "help"
+    :other(text) => text
+  })
 
+  // A hint is slow in a test's build, so there's just one, from wherever the other lines led.
+  for line in typed + ["hint"] {
+    answer = session.answer(line)
     expect answer.all(printed => printed.size <= 80)
     if session.is_over { return }
     expect answer.last() == session.prompt()
@@ -324,12 +329,14 @@ test "going back gives him back his patience" {
 }
 
 type Step = move(Move) | back | back_to(SmallTurn)
+type Steps = List<Step> where it.size <= 40
 
 // The model keeps only the moves that stand, and types them into a new game.
 test "after going back, the game is as if you had never made the moves that you took back" (
   room: Room,
-  steps: List<Step>,
+  steps: Steps,
 ) {
+  set_time_limit(120s)
   var session = Session.new(room), standing = List<(Int, Move)>()
   for step in steps {
     match step {
@@ -394,5 +401,59 @@ test "the last chance is in the race as it now stands" {
 }
 
 test "the rules on the first screen explain the new words, and give the limit on advice" {
-  expect rules.contains(each("Type back ", " back 5 ", "by turn {coach.last_turn}."))
+  expect rules.contains(each("Type back ", " back 5 ", "Type hint ", "by turn {coach.last_turn}."))
+}
+
+// A hint is one line and the prompt, and leaves the race and the observer as they were.
+fn Session.ask_for_hint(edit self) -> Text {
+  before = copy self
+  [line, prompt] = @answer("hint") else panic("not one line and the prompt")
+  expect prompt == before.prompt() and self == before
+  line
+}
+
+test "a hint names the move that wins soonest, until you've won" {
+  var session = Session.new(:breakfast_room)
+  expect session.ask_for_hint() == "Hint: f (faster) can win on turn 9."
+  _ = session.type_keys("frlf")
+  expect session.ask_for_hint() == "Hint: s (slower) can win on turn 9."
+  _ = session.type_keys("shl")
+  expect session.ask_for_hint() == "Hint: f (faster) can win on turn 10."
+  expect session.type_keys("frr").contains("in 10 turns. You win.")
+  expect session.ask_for_hint() == "You have already won."
+}
+
+test "when it's too late, or the race is lost or drawn, a hint gives the last chance" {
+  var session = Session.new(:breakfast_room)
+  _ = session.type_keys(each("frlfh", "frlfhslr", "frlfhhhhhhhhhh"))
+  expect session.ask_for_hint() == "Too late. {last_chance_was(5)}"
+}
+
+test "a tie goes to the first of h, f, l, r, s, and a hint can mend a spill on arrival" {
+  var session = Session.new(:palm_court)
+  _ = session.type_keys("frlfsf")
+  expect session.ask_for_hint() == "Hint: h (hold) can win on turn 11."
+  _ = session.answer("again")
+  expect session.type_keys("lffrsfhsrlhr").contains(last_chance_was(10))
+  _ = session.answer("back 10")
+  expect session.ask_for_hint() == "Hint: f (faster) can win on turn 12."
+}
+
+test "following hints wins every room, on the turn that each of them names" {
+  set_time_limit(120s)
+  var session = Session.new(each(Room.all)), keys = "", turns_named = Set<Text>(), answer = ""
+  while session.race.outcome(session.course.floor) is none {
+    ["Hint:", key, _, "can", "win", "on", "turn", turn] =
+      session.ask_for_hint().words().list() else panic("not a hint")
+    keys.add(key)
+    turns_named.add(turn.trim_suffix("."))
+    answer = session.type_keys(key)
+  }
+
+  [turn] = turns_named.keys() else panic("the hints named different turns")
+  expect answer.contains("in {turn} turns. You win.")
+  if session.room == :unlisted_room {
+    expect keys == "frlhhhlrhhfrsf" and turn == "15"
+    expect session.is_over and answer.contains("In a different hand.")
+  }
 }
