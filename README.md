@@ -49,6 +49,7 @@ This is the first room after `f`, `r` and `l`:
   turn 15. It plays no turn.
 - If you can't, it gives your last chance: the latest turn on which some moves would still have won
   by turn 15. You're also told that after a loss or a dead heat.
+- A win says how many hints you had in that room, and how many moves you took back.
 
 Turn 15 limits only the advice. A later win still counts.
 

@@ -28,7 +28,7 @@ const rules = """
   Type back to take back your last move, or back 5 to return to turn 5, even
   after a verdict. Type hint for the move that wins soonest. Once it's too late,
   you're told the turn that was your last chance. This advice is only about
-  winning by turn 15. A later win still counts.
+  winning by turn 15. A later win still counts, and any win lists your help.
   """
 
 type Command =
@@ -63,12 +63,16 @@ fn parse(line: Str) -> Command {
   }
 }
 
+// The help that you've had in one room, however often you've run it.
+data Aid { hints: Int = 0, moves_taken_back: Int = 0 }
+
 pub type Session {
   room: Room,
   course: Course,
   race: Race,
   turns_played: Int,
   choices: List<Position>,  // where you chose each move of this race, as it now stands
+  aid: Aid,
   observer: Observer,
   pub readonly is_over: Bool,
 }
@@ -123,6 +127,7 @@ pub fn Session.new(room: Room) -> Session {
     race,
     turns_played: 0,
     choices: [],
+    aid: Aid {},
     observer: Observer.new(),
     is_over: false,
   }
@@ -175,7 +180,8 @@ fn rules_lines() -> List<Text> { rules.lines().map(line => "{line}") }
 fn Session.enter(edit self, room: Room) -> List<Text> {
   claim @is_at_start_of(room)
 
-  self = Session { ..Session.new(room), observer: @observer }
+  aid = if room == @room { @aid } else { Aid {} }
+  self = Session { ..Session.new(room), aid, observer: @observer }
   var lines: List<Text> = [""]
   lines.append(@observer.note_start(room))
   lines + [""] + @screen()
@@ -246,6 +252,7 @@ fn Session.go_back(edit self, turn: Int?) -> List<Text> {
     else return ["That isn't a turn on which you chose a move in this race.", @prompt()]
 
   position = @choices[at]
+  @aid.moves_taken_back += @choices.size - at
   @choices.truncate(at)
   @race = position.race
   @turns_played = position.turns_played
@@ -254,10 +261,11 @@ fn Session.go_back(edit self, turn: Int?) -> List<Text> {
   lines + [""] + @screen()
 }
 
-fn Session.give_hint(self) -> Text {
+fn Session.give_hint(edit self) -> Text {
   outcome = @race.outcome(@course.floor)
   if outcome == :you_won { return "You have already won." }
   if outcome is none and coach.hint(@course, @room.foresight, @position()) is some(hint) {
+    @aid.hints += 1
     return "Hint: {hint.move.key()} ({hint.move.name}) can win on turn {hint.winning_turn}."
   }
 
@@ -267,7 +275,7 @@ fn Session.give_hint(self) -> Text {
 fn Session.screen(self) -> List<Text> {
   if @race.outcome(@course.floor) is some(outcome) {
     var lines = board.map_lines(@course.floor, @race) + [verdict(outcome, @turns_played)]
-    if outcome != :you_won { lines.push(@last_chance()) }
+    lines.push(if outcome == :you_won { credit(@aid) } else { @last_chance() })
     return if @is_over { lines } else { lines + [@prompt()] }
   }
 
@@ -282,6 +290,11 @@ fn verdict(outcome: Outcome, turns: Int) -> Text {
     :he_won => "He gets a full glass to the far table first, in {turns} turns. You lose."
     :dead_heat => "You both get a full glass to the far table, in {turns} turns. Nobody wins."
   }
+}
+
+fn credit(aid: Aid) -> Text {
+  if aid == Aid {} { return "Unaided." }
+  "Hints: {aid.hints}. Moves taken back: {aid.moves_taken_back}."
 }
 
 fn Session.last_chance(self) -> Text {

@@ -279,7 +279,8 @@ test "back N after a verdict makes the next observation, and shows that turn as 
 
   // The dead heat's glass is still set.
   won = session.type_keys("shhlr").replace("\n", " ")
-  expect won.contains("in 9 turns. You win.") and won.contains("Four glasses now set.")
+  expect won.contains("in 9 turns. You win. Hints: 0. Moves taken back: 4.")
+  expect won.contains("Four glasses now set.")
 }
 
 test "back takes back a move with its refill, and back N needs a turn on which you chose" {
@@ -408,7 +409,7 @@ test "the rules on the first screen explain the new words, and give the limit on
 fn Session.ask_for_hint(edit self) -> Text {
   before = copy self
   [line, prompt] = @answer("hint") else panic("not one line and the prompt")
-  expect prompt == before.prompt() and self == before
+  expect prompt == before.prompt() and self == Session { ..before, aid: @aid }
   line
 }
 
@@ -419,7 +420,8 @@ test "a hint names the move that wins soonest, until you've won" {
   expect session.ask_for_hint() == "Hint: s (slower) can win on turn 9."
   _ = session.type_keys("shl")
   expect session.ask_for_hint() == "Hint: f (faster) can win on turn 10."
-  expect session.type_keys("frr").contains("in 10 turns. You win.")
+  expect session.type_keys("frr")
+    .contains("in 10 turns. You win.\nHints: 3. Moves taken back: 0.\n")
   expect session.ask_for_hint() == "You have already won."
 }
 
@@ -451,9 +453,37 @@ test "following hints wins every room, on the turn that each of them names" {
   }
 
   [turn] = turns_named.keys() else panic("the hints named different turns")
-  expect answer.contains("in {turn} turns. You win.")
+  expect answer.contains("in {turn} turns. You win.\nHints: {keys.size}. Moves taken back: 0.\n")
   if session.room == :unlisted_room {
     expect keys == "frlhhhlrhhfrsf" and turn == "15"
     expect session.is_over and answer.contains("In a different hand.")
   }
+}
+
+test "a refill, a refusal and a hint that names no move aren't counted, and again keeps the counts" {
+  var session = Session.new(:breakfast_room)
+  _ = session.type_keys("frlfh")
+  for line in ["hint", "back 6", "back", "again"] { _ = session.answer(line) }
+  expect session.type_keys("frlfshhlr").contains("You win.\nHints: 0. Moves taken back: 1.\n")
+}
+
+test "a win with no hint and no move taken back is unaided" {
+  var session = Session.new(:breakfast_room)
+  for line in ["f", "again", "back"] { _ = session.answer(line) }
+  expect session.type_keys("frlfshhlr").contains("You win.\nUnaided.\n")
+  expect session.ask_for_hint() == "You have already won."
+    and session.answer("help").has("Unaided.")
+}
+
+test "the counts last through a loss and a win in the same room, and the next room starts at 0" {
+  var session = Session.new(:breakfast_room)
+  for line in ["hint", "hint", "f", "r", "back 1"] { _ = session.answer(line) }
+  expect session.type_keys("hhhhhhhh").contains("You lose.")
+  for line in ["", "again"] {
+    _ = session.answer(line)
+    expect session.type_keys("frlfshhlr").contains("You win.\nHints: 2. Moves taken back: 2.\n")
+  }
+
+  _ = session.answer("")
+  expect session.type_keys("frlfsfshlrl").contains("You win.\nUnaided.\n")
 }
