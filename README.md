@@ -78,24 +78,37 @@ doesn't is only tested. So are reading your commands and printing the screens an
   plays for that lead, so he may stand and wait, or pass up a certain win. After 30 turns he makes
   only moves that bring him nearer, and takes the best of those. Of equally good moves he takes the
   one with the least to go, then the one with the calmest water, then the first of h, f, l, r, s.
-- **Every race ends,** whatever you do, within 31 turns plus twice the room's longest distance.
+- **Every race ends,** whatever you do, within 31 turns plus twice the room's longest distance. Turns
+  that you take back don't count.
+- **Going back.** It puts the race, the turn number and the record of your moves back just as they
+  were before that move, and where a move leads depends on nothing else but the room. So the race
+  goes on as if you had never made the moves that you took back. It never reaches into an earlier
+  race, and any other N leaves the race as it was.
+- **Advice.** The search finds a hint just when some moves win by turn 15, against him as he really
+  plays. No moves win sooner than the turn that it names, ties go to the first of h, f, l, r, s, and
+  following hints wins on that turn. The last chance is the latest of your choices from which some
+  moves win by turn 15. Asking for a hint never changes the race. That the game asks the search
+  about the race in hand, and prints what it found, is only tested.
 
 ## What's only tested
 - For each of the six rooms: the map and the blocked squares match its plan, the doors are equally
   far, and no open square is cut off. No distance is over 13, so no race is over 57 turns. There's a
-  way to win it, and hurrying isn't one.
+  way to win it by turn 15, and hurrying isn't one.
 - The screen. Tests put the waiters anywhere in any room, refilling or not, and read it back as a
   player would: the map, the glasses, the ripples on their way, every column of every row, and his
   water by his move. They compare that with what then happens, and do the same through drawn games.
 - In each of rooms 3 to 6 there's a race in which he stops dead when he could have walked on.
 - The commands, and the numbers in the printed rules. The verdicts and the observations are compared
   with what happened, in close finishes and for every kind of move.
+- The counts after a win, and that the observer never refers to a turn that was taken back.
 
 ## What's checked as it runs
-The program panics if a plan isn't a rectangle with two doors and a far table, or if a waiter is
-somewhere that's cut off from the far table. The tests show that neither happens in the six rooms.
+The program panics if a plan isn't a rectangle with two doors and a far table, if a waiter is
+somewhere that's cut off from the far table, or if a lost race had no last chance. The tests show
+that none of these happens in the six rooms.
 
 ## The code
 The rules are in src/water.stet, walking.stet and race.stet, and his search is in rival.stet.
 full_search.stet says what that search should find, and reading.tests reads a screen back.
+coach.stet finds hints and last chances, and winning.stet says what it should find.
 rooms.stet has the layouts, and remarks.stet has the observer's state of mind, which is a spoiler.

@@ -187,6 +187,26 @@ pub spec fn Course.turns_left(self, waiter: Waiter) -> Int {
   @known_distance(waiter.stride) + if waiter.glass is :full(_) { 0 } else { 1 }
 }
 
+// Whether he could finish in that many turns if nothing more were spilled.
+pub spec fn Course.is_within(self, waiter: Waiter, turns: Int) -> Bool {
+  @distances.has(waiter.stride) and @turns_left(waiter) <= turns
+}
+
+pub proof fn a_turn_gains_at_most_one(
+  course: Course,
+  waiter: Waiter,
+  move: Move,
+  incoming: Ripple,
+  turns: Int,
+) {
+  require course.floor.is_open(waiter.stride.square)
+  require course.is_within(waiter.after(course.floor, move, incoming), turns)
+
+  claim course.is_within(waiter, turns + 1)
+
+  prove moved(course.floor, waiter.stride, move) == waiter.stride.step(course.floor, move).stride
+}
+
 // The fewest turns in which this waiter could finish, counting a refill that he owes.
 pub fn Course.turns_to_go(self, waiter: Waiter) -> Int {
   claim (result == 0) == waiter.has_finished(@floor)

@@ -83,12 +83,56 @@ pub type Session {
   claim @turns_played <= 30
     or @turns_played + @course.turns_at_worst(@race.him) <= 31 + 2 * @course.farthest()
 
+  // Going back can only lead to an earlier turn, on which you could be asked for a move.
+  claim @course.floor.is_open(@race.you.stride.square)
+  claim every choice in @choices {
+    choice.is_in_play(@course)
+      and choice.race.you.glass is :full(_)
+      and choice.turns_played < @turns_played
+      and (choice.turns_played <= 30
+        or choice.turns_played + @course.turns_at_worst(choice.race.him)
+          <= 31 + 2 * @course.farthest())
+  }
+  claim every later in 0..@choices.size {
+    every at in 0..later { @choices[at].turns_played < @choices[later].turns_played }
+  }
+
 spec fn Session.is_at_start_of(self, room: Room) -> Bool {
-  @room == room and @race == Race.new(@course.floor) and @turns_played == 0 and @can_be_asked()
+  @room == room
+    and @race == Race.new(@course.floor)
+    and @turns_played == 0
+    and @choices.is_empty()
+    and @can_be_asked()
 }
 
 spec fn Session.stands_as(self, before: Session) -> Bool {
-  @room == before.room and @race == before.race and @turns_played == before.turns_played
+  @room == before.room
+    and @race == before.race
+    and @turns_played == before.turns_played
+    and @choices == before.choices
+}
+
+// Where the move led depends only on the room and the position, and that position has been kept.
+spec fn Session.goes_on_from(self, before: Session, move: Move) -> Bool {
+  @position() == before.position().after_choosing(before.course, before.room.foresight, move)
+    and @choices == before.choices + [before.position()]
+}
+
+// The race and its record are just as they were when you were about to make that choice.
+spec fn Session.is_back_at(self, at: Int, before: Session) -> Bool {
+  0 <= at < before.choices.size
+    and @room == before.room
+    and @position() == before.choices[at]
+    and @choices == before.choices[..at]
+}
+
+spec fn Session.is_back_on(self, turn: Int?, before: Session) -> Bool {
+  match before.choices.find_where(
+    choice => turn is some(number) and choice.turns_played + 1 == number
+  ) {
+    some(at) => @is_back_at(at, before)
+    none => @stands_as(before)
+  }
 }
 
 // The move did what its forecast said. If that was a spill it took one more turn, which refilled
@@ -149,11 +193,13 @@ pub fn Session.answer(edit self, line: Str) -> List<Text> {
   spec command = parse(line)
   claim @is_over == (command == :quit or @has_won_the_last_room())
   claim match command {
-    :move(move) if ended is none and before.race.you.stride.allows(move) => @has_made(move, before)
+    :move(move) if ended is none and before.race.you.stride.allows(move) =>
+      @has_made(move, before) and @goes_on_from(before, move)
     :blank if ended == :you_won => @is_at_start_of(@room) and Int(@room) == Int(before.room) + 1
     :blank if ended is not none => @is_at_start_of(before.room)
     :again => @is_at_start_of(before.room)
-    :back | :back_to(_) => true
+    :back if not before.choices.is_empty() => @is_back_at(before.choices.size - 1, before)
+    :back_to(turn) => @is_back_on(turn, before)
     else => @stands_as(before)
   }
 
@@ -196,7 +242,7 @@ fn Session.attempt(edit self, move: Move) -> List<Text> {
   proved require @can_be_asked() and @race.outcome(@course.floor) is none
   claim identical(@course, old @course) and @is_over == @has_won_the_last_room()
   claim if (old @race).you.stride.allows(move) {
-    @has_made(move, old self)
+    @has_made(move, old self) and @goes_on_from(old self, move)
   } else {
     @stands_as(old self)
   }
@@ -206,9 +252,10 @@ fn Session.attempt(edit self, move: Move) -> List<Text> {
     return [reason, @prompt()]
   }
 
-  @choices.push(@position())
+  asked_at = @position()
   var lines: List<Text> = [""]
   lines.append(@play_turn(move))
+  @choices.push(asked_at)
 
   // There's nothing to choose on the turn that you refill, so it passes without a question.
   if @race.you.glass is :spilled and @race.outcome(@course.floor) is none {
@@ -244,6 +291,8 @@ fn Session.play_turn(edit self, your_move: Move) -> List<Text> {
 fn Session.position(self) -> Position { Position { race: @race, turns_played: @turns_played } }
 
 fn Session.go_back(edit self, turn: Int?) -> List<Text> {
+  claim @is_back_on(turn, old self)
+
   if @choices.is_empty() {
     return ["There's no move to take back in this race.", @prompt()]
   }
