@@ -30,6 +30,7 @@ pub fn hint(course: Course, foresight: Foresight, position: Position) -> Hint? {
 
   // An early deadline leaves few moves to try, so the searches that fail first cost little.
   for deadline in position.turn()..last_turn + 1 {
+    // So the first win that's found is the soonest.
     invariant not can_win(course, foresight, position, deadline - 1)
 
     if winning_move(course, foresight, position, deadline) is some(move) {

@@ -203,8 +203,6 @@ pub proof fn a_turn_gains_at_most_one(
   require course.is_within(waiter.after(course.floor, move, incoming), turns)
 
   claim course.is_within(waiter, turns + 1)
-
-  prove moved(course.floor, waiter.stride, move) == waiter.stride.step(course.floor, move).stride
 }
 
 // The fewest turns in which this waiter could finish, counting a refill that he owes.

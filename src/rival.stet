@@ -66,6 +66,8 @@ pub fn choose(course: Course, race: Race, foresight: Foresight, turns_played: In
   }
 
   proof every_move_has_an_option(course, race, foresight)
+
+  // A move that brings him nearer is progress even if it spills.
   prove if turns_played >= 30 {
     course.turns_at_worst(race.him.after(course.floor, chosen, race.you.sent))
       < course.turns_at_worst(race.him)

@@ -95,6 +95,7 @@ pub proof fn hints_keep_their_word(
     if hint(course, foresight, next) returns again { again?.winning_turn == given.winning_turn }
   }
 
+  // The soonest win is on the same turn after the move, and after any refill, as it was before.
   turn = given.winning_turn
   moved = position.after(course, foresight, given.move)
   prove can_win(course, foresight, moved, turn) and not can_win(course, foresight, moved, turn - 1)
@@ -109,17 +110,14 @@ pub proof fn hints_keep_their_word(
     can_win(course, foresight, next, deadline) == (deadline >= turn)
   } by {
     more_time_never_hurts(course, foresight, next, turn, deadline)
-    more_time_never_hurts(course, foresight, next, deadline, turn - 1)
   }
 
-  prove turn <= 15 and can_win(course, foresight, next, 15)
   prove if next.race.outcome(course.floor) is none
       and hint(course, foresight, next) is some(again) {
     again.winning_turn == turn
   } by {
     if hint(course, foresight, next) is some(again) {
       prove can_win(course, foresight, next, again.winning_turn)
-      prove not can_win(course, foresight, next, again.winning_turn - 1)
     }
   }
 }
@@ -159,7 +157,6 @@ proof fn a_winner_is_near_enough(
   if position.race.outcome(course.floor) is none {
     move = Move.all.first_where(move => wins_with(course, foresight, position, move, deadline))
       else :hold
-    prove wins_with(course, foresight, position, move, deadline)
     next = position.after(course, foresight, move)
     a_winner_is_near_enough(course, foresight, next, deadline)
     a_turn_gains_at_most_one(
