@@ -19,7 +19,7 @@ Type one move on each line. You both move at once, 0, 1 or 2 squares by your pac
 
 Past +3 or -3 it spills, and you lose a turn. The first to get a full glass to the far table `[*]`
 wins, so a spill on arrival has to be refilled first. A win opens the next room. You can also type
-`help`, `again` or `quit`. Each sum is worked out before you choose.
+`hint`, `back`, `help`, `again` or `quit`. Each sum is worked out before you choose.
 This is the first room after `f`, `r` and `l`:
 
     Observation 4. Subject A turned left. Subject B turned right.
@@ -101,6 +101,7 @@ doesn't is only tested. So are reading your commands and printing the screens an
 - The commands, and the numbers in the printed rules. The verdicts and the observations are compared
   with what happened, in close finishes and for every kind of move.
 - The counts after a win, and that the observer never refers to a turn that was taken back.
+- Speed. The slowest advice that was found, in rooms 5 and 6, has to come within 3 seconds.
 
 ## What's checked as it runs
 The program panics if a plan isn't a rectangle with two doors and a far table, if a waiter is
