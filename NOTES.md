@@ -25,8 +25,9 @@ None.
 - A ripple that arrives while you refill lands in the fresh glass. It's never enough to spill it.
 - The turn on which you refill passes without a question, since there's nothing to choose.
 - You stop on reaching the far table, with no bump.
-- `faster` at a run, `slower` at a standstill and a line that isn't understood cost no turn. Each gets
-  one line saying so. A blank line in a race, or a move after its verdict, gets just the prompt.
+- `faster` at a run, `slower` at a standstill and a line that isn't understood cost no turn. Each
+  gets one line saying so. A blank line in a race, or a move after its verdict, gets just the
+  prompt.
 - He looks one turn ahead in room 1, and one more in each room after it. The same moves from you
   always get the same moves from him.
 - He may stand and wait for up to 30 turns of a race. After that he makes only moves that bring him

@@ -78,8 +78,8 @@ doesn't is only tested. So are reading your commands and printing the screens an
   plays for that lead, so he may stand and wait, or pass up a certain win. After 30 turns he makes
   only moves that bring him nearer, and takes the best of those. Of equally good moves he takes the
   one with the least to go, then the one with the calmest water, then the first of h, f, l, r, s.
-- **Every race ends,** whatever you do, within 31 turns plus twice the room's longest distance. Turns
-  that you take back don't count.
+- **Every race ends,** whatever you do, within 31 turns plus twice the room's longest distance.
+  Turns that you take back don't count.
 - **Going back.** It puts the race, the turn number and the record of your moves back just as they
   were before that move, and where a move leads depends on nothing else but the room. So the race
   goes on as if you had never made the moves that you took back. It never reaches into an earlier
