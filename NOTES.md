@@ -1,7 +1,10 @@
 # Notes
 
 ## Open questions
-None.
+- Should a line of moves be allowed to spill on a letter after its first? The ticket "Several moves
+  on one line" has the letters played in order, but no screen is shown for the later ones, so that
+  spill would be a surprise. The ticket doesn't name rule 3, so the rule is kept, and the line stops
+  before that letter. To play on through such a spill, rule 3 would have to change.
 
 ## Rules that must always hold
 1. His glass and mine obey the same arithmetic.
@@ -18,6 +21,9 @@ None.
 11. Advice is never wrong. Following hints wins on the turn named, no moves win sooner, and when I'm
     told that it's too late, no moves win by turn 15.
 12. Asking for a hint never changes the race.
+13. The moves that a line plays do just what they'd have done typed one to a line, with the same
+    observations.
+14. Any answer comes within 3 seconds, however long the line.
 
 ## Other rules
 - Finishing on the same turn is a dead heat. Nobody wins, and the room is run again.
@@ -26,8 +32,17 @@ None.
 - The turn on which you refill passes without a question, since there's nothing to choose.
 - You stop on reaching the far table, with no bump.
 - `faster` at a run, `slower` at a standstill and a line that isn't understood cost no turn. Each
-  gets one line saying so. A blank line in a race, or a move after its verdict, gets just the
-  prompt.
+  gets one line saying so. A blank line in a race, or a move or a line of moves after its verdict,
+  gets just the prompt.
+- A line of two or more of h, f, l, r and s, in either case, plays those moves in order. Only spaces
+  may come between them, though whitespace at the ends is ignored, as on any line. Each turn gets
+  its observation, and then there's one screen. Each letter is a move of its own, and a refill uses
+  none.
+- Such a line stops at a verdict, at an impossible move, or before any letter but the first that
+  would spill your glass. The moves played stand, and the last line before the prompt counts the
+  rest: `Moves not played: 2.` Just before it comes the impossible move's usual reason, or
+  `Your next move, h (hold), would spill.` If nothing was played there's no screen. The win that
+  ends the game gets no count. His spills don't stop a line.
 - He looks one turn ahead in room 1, and one more in each room after it. The same moves from you
   always get the same moves from him.
 - He may stand and wait for up to 30 turns of a race. After that he makes only moves that bring him
@@ -48,6 +63,6 @@ None.
   the moves taken back, of which a refill isn't one. It's `Unaided.` if both are 0. Running a room
   again keeps the counts, and the next room starts at 0.
 - A prompt offers `hint` during a race, and `back` when there's a move to take back.
-- Any answer comes within 3 seconds. Only a hint and the last chance need a search of your moves, so
-  starting up and a move that doesn't end the race never wait for one.
+- Only a hint and the last chance need a search of your moves, so starting up and moves that don't
+  end the race never wait for one.
 - The end of the input ends the game, with exit code 0. Nothing is saved.
