@@ -252,9 +252,21 @@ fn Session.attempt(edit self, move: Move) -> List<Text> {
     return [reason, @prompt()]
   }
 
-  asked_at = @position()
   var lines: List<Text> = [""]
-  lines.append(@play_turn(move))
+  lines.append(@make(move))
+  lines.append([""] + @scene())
+  if @is_over { return lines + [""] + @observer.note_last_word() }
+  lines + [@prompt()]
+}
+
+// Returns the observations of the move, of any refill, and of the finish if it ends the race.
+fn Session.make(edit self, move: Move) -> List<Text> {
+  proved require @can_be_asked() and @race.outcome(@course.floor) is none
+  claim identical(@course, old @course) and @is_over == @has_won_the_last_room()
+  claim @has_made(move, old self) and @goes_on_from(old self, move)
+
+  asked_at = @position()
+  var lines = @play_turn(move)
   @choices.push(asked_at)
 
   // There's nothing to choose on the turn that you refill, so it passes without a question.
@@ -267,8 +279,6 @@ fn Session.attempt(edit self, move: Move) -> List<Text> {
     @is_over = outcome == :you_won and @room.next() is none
   }
 
-  lines.append([""] + @screen())
-  if @is_over { lines.append([""] + @observer.note_last_word()) }
   lines
 }
 
@@ -321,16 +331,19 @@ fn Session.give_hint(edit self) -> Text {
   "Too late. {@last_chance()}"
 }
 
-fn Session.screen(self) -> List<Text> {
+fn Session.screen(self) -> List<Text> { @scene() + [@prompt()] }
+
+// Where the race stands, or how it ended.
+fn Session.scene(self) -> List<Text> {
   if @race.outcome(@course.floor) is some(outcome) {
     var lines = board.map_lines(@course.floor, @race) + [verdict(outcome, @turns_played)]
     lines.push(if outcome == :you_won { credit(@aid) } else { @last_chance() })
-    return if @is_over { lines } else { lines + [@prompt()] }
+    return lines
   }
 
   heading = "Room {@room.number()} of {Room.all.size}, {@room.title}, turn {@turns_played + 1}"
   picture = board.room_lines(@course, @race, heading)
-  picture + [""] + board.choice_lines(@course, @race) + [@prompt()]
+  picture + [""] + board.choice_lines(@course, @race)
 }
 
 fn verdict(outcome: Outcome, turns: Int) -> Text {
