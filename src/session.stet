@@ -32,7 +32,7 @@ const rules = """
   """
 
 type Command =
-  | move(Move)
+  | moves(List<Move>)  // one or more
   | back
   | back_to(Int?)  // none if what follows the word isn't a number
   | hint
@@ -44,16 +44,15 @@ type Command =
 
 fn parse(line: Str) -> Command {
   word = line.trim().lower_ascii()
-  for move in Move.all {
-    if word == move.key() or word == move.name { return :move(move) }
-  }
+  if word.is_empty() { return :blank }
+  if Move.from_name(word) is some(move) { return :moves([move]) }
+  if parse_keys(word) is some(moves) { return :moves(moves) }
 
   if word.strip_prefix("back") is some(rest) and rest != rest.trim_start() {
     return :back_to(rest.trim_start().parse_digits(10))
   }
 
   match word {
-    "" => :blank
     "back" => :back
     "hint" => :hint
     "again" => :again
@@ -61,6 +60,18 @@ fn parse(line: Str) -> Command {
     "quit" | "q" => :quit
     else => :unknown
   }
+}
+
+// This is none if there's anything but the letters of moves, and spaces.
+fn parse_keys(keys: Str) -> List<Move>? {
+  var moves = List<Move>()
+  for key in keys.bytes {
+    if key != ' ' {
+      moves.push(try Move.all.first_where(move => move.key()[0] == key))
+    }
+  }
+
+  moves
 }
 
 // The help that you've had in one room, however often you've run it.
@@ -193,8 +204,9 @@ pub fn Session.answer(edit self, line: Str) -> List<Text> {
   spec command = parse(line)
   claim @is_over == (command == :quit or @has_won_the_last_room())
   claim match command {
-    :move(move) if ended is none and before.race.you.stride.allows(move) =>
+    :moves([move]) if ended is none and before.race.you.stride.allows(move) =>
       @has_made(move, before) and @goes_on_from(before, move)
+    :moves([_, _, ..]) if ended is none => @room == before.room
     :blank if ended == :you_won => @is_at_start_of(@room) and Int(@room) == Int(before.room) + 1
     :blank if ended is not none => @is_at_start_of(before.room)
     :again => @is_at_start_of(before.room)
@@ -215,8 +227,8 @@ pub fn Session.answer(edit self, line: Str) -> List<Text> {
     :back_to(turn) => @go_back(turn)
     :hint => [@give_hint(), @prompt()]
     :blank if outcome is some(last) => @enter(@room_after(last))
-    :move(move) if outcome is none => @attempt(move)
-    :move(_) | :blank => [@prompt()]
+    :moves(moves) if outcome is none => @attempt(moves)
+    :moves(_) | :blank => [@prompt()]
     :unknown => ["That line isn't understood.", @prompt()]
   }
 }
@@ -238,25 +250,41 @@ fn Session.room_after(self, outcome: Outcome) -> Room {
   @room.next() else panic("winning the last room ends the session")
 }
 
-fn Session.attempt(edit self, move: Move) -> List<Text> {
+// Plays the moves of one line, until the race ends or one of them is refused.
+fn Session.attempt(edit self, moves: [Move]) -> List<Text> {
   proved require @can_be_asked() and @race.outcome(@course.floor) is none
   claim identical(@course, old @course) and @is_over == @has_won_the_last_room()
-  claim if (old @race).you.stride.allows(move) {
-    @has_made(move, old self) and @goes_on_from(old self, move)
-  } else {
-    @stands_as(old self)
+  claim if moves is [move] {
+    if (old @race).you.stride.allows(move) {
+      @has_made(move, old self) and @goes_on_from(old self, move)
+    } else {
+      @stands_as(old self)
+    }
   }
 
-  if not @race.you.stride.allows(move) {
-    reason = if move == :faster { "You're already running." } else { "You're already still." }
-    return [reason, @prompt()]
+  var observations = List<Text>(), played = 0, reason: Text? = none
+  while played < moves.size and @race.outcome(@course.floor) is none {
+    reason = @refusal(moves[played])
+    if reason is not none { break }
+    observations.append(@make(moves[played]))
+    played += 1
   }
 
-  var lines: List<Text> = [""]
-  lines.append(@make(move))
-  lines.append([""] + @scene())
+  var lines = List<Text>()
+  if played > 0 { lines = [""] + observations + [""] + @scene() }
   if @is_over { return lines + [""] + @observer.note_last_word() }
+  if reason is some(text) { lines.push(text) }
+  if moves.size > 1 and played < moves.size {
+    lines.push("Moves not played: {moves.size - played}.")
+  }
+
   lines + [@prompt()]
+}
+
+// Why that move isn't played. This is none if it is.
+fn Session.refusal(self, move: Move) -> Text? {
+  if @race.you.stride.allows(move) { return none }
+  if move == :faster { "You're already running." } else { "You're already still." }
 }
 
 // Returns the observations of the move, of any refill, and of the finish if it ends the race.

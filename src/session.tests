@@ -12,16 +12,22 @@ fn Session.type_keys(edit self, keys: Str) -> Text {
 }
 
 test "a move is its letter or its name, in either case" {
-  expect parse(each("f", "F", "faster", "  Faster\t")) == :move(:faster)
-  expect parse(each("ff", "fast", "f h", "é")) == :unknown
+  expect parse(each("f", "F", "faster", "  Faster\t")) == :moves([:faster])
+  expect parse(each("fast", "é")) == :unknown
+}
+
+test "several moves are their letters, in either case, with nothing but spaces between them" {
+  expect parse(each("fh", "f h", " F   h\t")) == :moves([:faster, :hold])
+  expect parse("ffhlrs") == :moves([:faster, :faster, :hold, :left, :right, :slower])
+  expect parse(each("f\th", "fhé", "hq", "f hold", "fh back")) == :unknown
 }
 
 test parse {
-  "h"         => :move(:hold)
-  "l"         => :move(:left)
-  "r"         => :move(:right)
-  "s"         => :move(:slower)
-  "slower"    => :move(:slower)
+  "h"         => :moves([:hold])
+  "l"         => :moves([:left])
+  "r"         => :moves([:right])
+  "s"         => :moves([:slower])
+  "slower"    => :moves([:slower])
   " "         => :blank
   "again"     => :again
   "back"      => :back
@@ -209,7 +215,16 @@ test "what a move's row says is what happens" (room: Room, moves: List<Move>) {
   }
 }
 
-type Line = move(Move) | back | back_to(SmallTurn) | blank | again | help | other(Text)
+type Line =
+  | move(Move)
+  | moves(Move, Move, Move)
+  | back
+  | back_to(SmallTurn)
+  | blank
+  | again
+  | help
+  | other(Text)
+
 type SmallTurn = Int where 0 <= it <= 8
 
 test "whatever is typed, the answer fits 80 columns and ends in a question" (
@@ -220,6 +235,7 @@ test "whatever is typed, the answer fits 80 columns and ends in a question" (
   var session = Session.new(room)
   typed: List<Text> = lines.map(line => match line {
     :move(move) => "{move.key()}"
+    :moves(first, second, third) => "{first.key()}{second.key()} {third.key()}"
     :back => "back"
     :back_to(turn) => "back {turn}"
     :blank => ""
@@ -486,4 +502,119 @@ test "the counts last through a loss and a win in the same room, and the next ro
 
   _ = session.answer("")
   expect session.type_keys("frlfsfshlrl").contains("You win.\nUnaided.\n")
+}
+
+fn Session.type_line(edit self, line: Str) -> Text { @answer(line).join("\n") }
+
+fn greeted(room: Room) -> Session {
+  var session = Session.new(room)
+  _ = session.greet()
+  session
+}
+
+fn observation_numbers(answer: Str) -> List<Int> {
+  answer.lines().filter_map(line => (try line.strip_prefix("Observation ")).cut('.').0.to_int())
+}
+
+test "a line of moves gets each observation and then one screen, and back takes back one move" {
+  var session = greeted(:breakfast_room)
+  answer = session.type_line("frl")
+  expect observation_numbers(answer) == [2, 3, 4] and not answer.contains("Moves not played")
+  expect answer.count("Room 1 of 6") == 1 and answer.contains("Breakfast Room, turn 4\n")
+  expect session.type_line("back").contains("Breakfast Room, turn 3\n")
+}
+
+test "a line that wins with its last letter has no count" {
+  var session = greeted(:breakfast_room)
+  expect session.type_line(" F R L f  shhlr ")
+    .ends_with("in 9 turns. You win.\nUnaided.\n{session.prompt()}")
+}
+
+test "the moves after a verdict are dropped and counted, and another line gets just the prompt" {
+  var session = greeted(:breakfast_room)
+  expect session.type_line("frlfshhlrhh")
+    .ends_with("in 9 turns. You win.\nUnaided.\nMoves not played: 2.\n{session.prompt()}")
+  won = copy session
+  expect session.answer("hh") == [won.prompt()] and session == won
+  _ = session.answer("back 5")
+  expect session.type_line("shhlr").contains("You win.\nHints: 0. Moves taken back: 5.\n")
+}
+
+test "a line stops at an impossible move, and has no screen if that's its first" {
+  var session = greeted(:breakfast_room)
+  answer = session.type_line("frlffs")
+  ending = "You're already running.\nMoves not played: 2.\n{session.prompt()}"
+  expect observation_numbers(answer) == [2, 3, 4, 5] and answer.contains("Breakfast Room, turn 5\n")
+  expect answer.ends_with("\n{ending}")
+  stopped = copy session
+  expect session.type_line("fs") == ending and session == stopped
+}
+
+test "a line with any other character in it plays nothing" {
+  var session = greeted(:breakfast_room)
+  session.expect_refuses(each("frx", "f,r", "f2", "faster right"), "That line isn't understood.")
+}
+
+test "a refill uses no letter of a line" {
+  var session = greeted(:breakfast_room)
+  _ = session.answer("frlf")
+  answer = session.type_line("hs")
+  expect observation_numbers(answer) == [6, 7, 8] and answer.contains("Breakfast Room, turn 8\n")
+  expect answer.contains(each("6. Subject A kept", "7. Subject A refilled", "8. Subject A slowed"))
+  expect session.type_line("back").contains("Breakfast Room, turn 7\n")
+}
+
+test "a very long line stops at its verdict, and the count follows the last chance" {
+  var session = greeted(:breakfast_room)
+  expect session.type_line("h".repeat(100_000)).ends_with(
+    "in 8 turns. You lose.\n{last_chance_was(1)}\nMoves not played: 99992.\n{session.prompt()}"
+  )
+}
+
+test "a line that wins the last room ends the game with no count" {
+  var session = greeted(:unlisted_room)
+  _ = session.answer("fr")
+  answer = session.type_line("lhhhlrhhfrsfhh")
+  expect answer.contains("in 15 turns. You win.\nUnaided.\n\nObservation 18. In a different hand.")
+  expect answer.ends_with("it is called Subject A.") and session.is_over
+  expect not answer.contains("Moves not played")
+}
+
+// The model types a line's letters one to a line, and puts its answer together from theirs.
+fn Session.answer_by_letters(edit self, moves: [Move]) -> Text {
+  var observations = "", screen = "", reason = "", played = 0
+  for move in moves {
+    if @race.outcome(@course.floor) is not none { break }
+    answer = @type_line(move.key())
+    shown = if @is_over { answer[..] } else { answer.trim_suffix(@prompt()) }
+    (observed, some(rest)) = shown.cut_text("\n\n+") else {
+      reason = shown
+      break
+    }
+
+    observations.add(observed)
+    screen = "\n\n+{rest}"
+    played += 1
+  }
+
+  if @is_over { return observations + screen }
+  is_counted = moves.size > 1 and played < moves.size and (played > 0 or reason != "")
+  count = if is_counted { "Moves not played: {moves.size - played}.\n" } else { "" }
+  "{observations}{screen}{reason}{count}{@prompt()}"
+}
+
+type LineOfMoves = List<Move> where 1 <= it.size <= 12
+type LinesOfMoves = List<LineOfMoves> where it.size <= 6
+
+test "the moves that a line plays do just what they'd have done typed one to a line" (
+  room: Room,
+  lines: LinesOfMoves,
+) {
+  set_time_limit(120s)
+  var session = greeted(room), model = greeted(room)
+  for moves in lines {
+    line = moves.map(move => move.key()).join("")
+    expect session.type_line(line) == model.answer_by_letters(moves) and session == model
+    if session.is_over { return }
+  }
 }
