@@ -264,7 +264,7 @@ fn Session.attempt(edit self, moves: [Move]) -> List<Text> {
 
   var observations = List<Text>(), played = 0, reason: Text? = none
   while played < moves.size and @race.outcome(@course.floor) is none {
-    reason = @refusal(moves[played])
+    reason = @refusal(moves[played], is_forecast_shown: played == 0)
     if reason is not none { break }
     observations.append(@make(moves[played]))
     played += 1
@@ -282,9 +282,17 @@ fn Session.attempt(edit self, moves: [Move]) -> List<Text> {
 }
 
 // Why that move isn't played. This is none if it is.
-fn Session.refusal(self, move: Move) -> Text? {
-  if @race.you.stride.allows(move) { return none }
-  if move == :faster { "You're already running." } else { "You're already still." }
+fn Session.refusal(self, move: Move, is_forecast_shown: Bool) -> Text? {
+  if not @race.you.stride.allows(move) {
+    return if move == :faster { "You're already running." } else { "You're already still." }
+  }
+
+  // No spill is a surprise, so you can only spill by a move whose row you've been shown.
+  if not is_forecast_shown and @race.forecast(@course.floor, move).glass is :spilled {
+    return "Your next move, {move.key()} ({move.name}), would spill."
+  }
+
+  none
 }
 
 // Returns the observations of the move, of any refill, and of the finish if it ends the race.

@@ -580,11 +580,31 @@ test "a line that wins the last room ends the game with no count" {
   expect not answer.contains("Moves not played")
 }
 
+test "a line stops before a spill that wasn't shown, and the next line may begin with it" {
+  var session = greeted(:breakfast_room)
+  answer = session.type_line("frlfhs")
+  expect observation_numbers(answer) == [2, 3, 4, 5] and answer.contains("Breakfast Room, turn 5\n")
+  expect answer.lines().any(row => row.starts_with("h  hold") and row.contains("SPILL"))
+  expect answer.ends_with(
+    "\nYour next move, h (hold), would spill.\nMoves not played: 2.\n{session.prompt()}"
+  )
+  expect observation_numbers(session.type_line("hs")) == [6, 7, 8]
+}
+
+fn shows_a_spill(screen: [Text], move: Move) -> Bool {
+  screen.any(row => row.starts_with("{move.key()}  {move.name}") and row.contains("SPILL"))
+}
+
 // The model types a line's letters one to a line, and puts its answer together from theirs.
 fn Session.answer_by_letters(edit self, moves: [Move]) -> Text {
   var observations = "", screen = "", reason = "", played = 0
   for move in moves {
     if @race.outcome(@course.floor) is not none { break }
+    if played > 0 and shows_a_spill(@screen(), move) {
+      reason = "Your next move, {move.key()} ({move.name}), would spill.\n"
+      break
+    }
+
     answer = @type_line(move.key())
     shown = if @is_over { answer[..] } else { answer.trim_suffix(@prompt()) }
     (observed, some(rest)) = shown.cut_text("\n\n+") else {
@@ -616,5 +636,23 @@ test "the moves that a line plays do just what they'd have done typed one to a l
     line = moves.map(move => move.key()).join("")
     expect session.type_line(line) == model.answer_by_letters(moves) and session == model
     if session.is_over { return }
+  }
+}
+
+// This reads only what a player would: the screen before a line, and the line's observations.
+test "whatever line is typed, you spill only as the screen before it said" (
+  room: Room,
+  lines: LinesOfMoves,
+) {
+  set_time_limit(120s)
+  var session = Session.new(room)
+  var screen = session.greet()
+  for moves in lines {
+    answer = session.answer(moves.map(move => move.key()).join(""))
+    said = answer.join(" ")
+    spills = said.count("Subject A spilled.") + said.count("Subject A's water over the rim.")
+    expect spills == if shows_a_spill(screen, moves[0]) { 1 } else { 0 }
+    if session.race.outcome(session.course.floor) is not none { return }
+    if said.contains("Observation") { screen = answer }
   }
 }
