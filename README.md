@@ -9,7 +9,11 @@ taking notes.
     tmp/main --room 4    # from a later room
 
 ## Playing
-Type one move on each line. You both move at once, 0, 1 or 2 squares by your pace.
+Type a move, or several on one line, such as `frlf`, to get each turn's observation and then one
+screen. A line stops at a verdict, at an impossible move, or before any move but its first that
+would spill your glass, and you're told how many moves weren't played.
+
+You both move at once, 0, 1 or 2 squares by your pace.
 
 | Move | `f` faster | `l` left | `h` hold | `r` right | `s` slower | bumping into something |
 |-|-|-|-|-|-|-|

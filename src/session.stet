@@ -25,6 +25,10 @@ const rules = """
   "To go" is the fewest turns left if nothing more is spilled. The doors are
   equally far, so time your lurches to calm your water and upset his.
 
+  You can type several moves on one line, such as frlf. The line stops at a
+  verdict, an impossible move, or before any move but its first that would spill
+  your glass, and you're told how many moves weren't played.
+
   Type back to take back your last move, or back 5 to return to turn 5, even
   after a verdict. Type hint for the move that wins soonest. Once it's too late,
   you're told the turn that was your last chance. This advice is only about

@@ -504,6 +504,12 @@ test "the counts last through a loss and a win in the same room, and the next ro
   expect session.type_keys("frlfsfshlrl").contains("You win.\nUnaided.\n")
 }
 
+test "the rules on the first screen explain a line of moves, and where it stops" {
+  expect rules.replace("\n", " ").contains(
+    each("several moves on one line", "verdict, an impossible move", "its first that would spill")
+  )
+}
+
 fn Session.type_line(edit self, line: Str) -> Text { @answer(line).join("\n") }
 
 fn greeted(room: Room) -> Session {
