@@ -84,6 +84,10 @@ doesn't is only tested. So are reading your commands and printing the screens an
   one with the least to go, then the one with the calmest water, then the first of h, f, l, r, s.
 - **Every race ends,** whatever you do, within 31 turns plus twice the room's longest distance.
   Turns that you take back don't count.
+- **A line of moves.** Its moves are played in order. Each leaves the race just as it would on a
+  line of its own, and is recorded as a move of its own for `back`. The line stops only at a
+  verdict, at an impossible move, or before a move after its first that would spill your glass. No
+  move after its first ever spills it.
 - **Going back.** It puts the race, the turn number and the record of your moves back just as they
   were before that move, and where a move leads depends on nothing else but the room. So the race
   goes on as if you had never made the moves that you took back. It never reaches into an earlier
@@ -104,6 +108,8 @@ doesn't is only tested. So are reading your commands and printing the screens an
 - In each of rooms 3 to 6 there's a race in which he stops dead when he could have walked on.
 - The commands, and the numbers in the printed rules. The verdicts and the observations are compared
   with what happened, in close finishes and for every kind of move.
+- What a line of moves prints. Its observations, its screen and its count of moves not played are
+  compared with a game in which the same letters are typed one to a line.
 - The counts after a win, and that the observer never refers to a turn that was taken back.
 - Speed. The slowest advice that was found, in rooms 5 and 6, has to come within 3 seconds.
 

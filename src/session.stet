@@ -164,6 +164,44 @@ spec fn Session.has_made(self, move: Move, before: Session) -> Bool {
   }
 }
 
+// Where you made that choice of this race. After the last of them comes where you are now.
+spec fn Session.position_at(self, at: Int) -> Position { @choices.get(at) else @position() }
+
+// Whether a line goes on to this move, when it has played that many.
+spec fn is_playable(course: Course, race: Race, move: Move, played: Int) -> Bool {
+  race.outcome(course.floor) is none
+    and race.you.stride.allows(move)
+    and (played == 0 or race.forecast(course.floor, move).glass is :full(_))
+}
+
+// Each move was playable, led where it does on a line of its own, and was kept as its own choice.
+spec fn Session.has_played(self, moves: [Move], before: Session) -> Bool {
+  start = before.choices.size
+  @room == before.room
+    and @choices.size == start + moves.size
+    and @choices[..start] == before.choices
+    and @position_at(start) == before.position()
+    and every at, move in moves {
+      is_playable(before.course, @position_at(start + at).race, move, at)
+        and @position_at(start + at + 1)
+          == @position_at(start + at).after_choosing(before.course, before.room.foresight, move)
+    }
+}
+
+// The line was played up to the first move that wasn't playable, and no further.
+spec fn Session.has_played_line(self, moves: [Move], before: Session) -> Bool {
+  played = @choices.size - before.choices.size
+  0 <= played <= moves.size
+    and @has_played(moves[..played], before)
+    and (played == moves.size or not is_playable(before.course, @race, moves[played], played))
+}
+
+// From that choice on, no turn went on a refill, and none is owed.
+spec fn Session.has_not_spilled_since(self, at: Int) -> Bool {
+  choice = @choices.get(at) else return true
+  @turns_played - choice.turns_played == @choices.size - at and @race.you.glass is :full(_)
+}
+
 spec fn Session.has_won_the_last_room(self) -> Bool {
   @room == :unlisted_room and @race.outcome(@course.floor) == :you_won
 }
@@ -210,7 +248,7 @@ pub fn Session.answer(edit self, line: Str) -> List<Text> {
   claim match command {
     :moves([move]) if ended is none and before.race.you.stride.allows(move) =>
       @has_made(move, before) and @goes_on_from(before, move)
-    :moves([_, _, ..]) if ended is none => @room == before.room
+    :moves(moves) if ended is none and moves.size > 1 => @has_played_line(moves, before)
     :blank if ended == :you_won => @is_at_start_of(@room) and Int(@room) == Int(before.room) + 1
     :blank if ended is not none => @is_at_start_of(before.room)
     :again => @is_at_start_of(before.room)
@@ -218,6 +256,9 @@ pub fn Session.answer(edit self, line: Str) -> List<Text> {
     :back_to(turn) => @is_back_on(turn, before)
     else => @stands_as(before)
   }
+
+  // No spill is a surprise. Only a line's first move had its forecast shown, so no other spills.
+  claim @has_not_spilled_since(before.choices.size + 1)
 
   outcome = @race.outcome(@course.floor)
   match parse(line) {
@@ -258,16 +299,17 @@ fn Session.room_after(self, outcome: Outcome) -> Room {
 fn Session.attempt(edit self, moves: [Move]) -> List<Text> {
   proved require @can_be_asked() and @race.outcome(@course.floor) is none
   claim identical(@course, old @course) and @is_over == @has_won_the_last_room()
-  claim if moves is [move] {
-    if (old @race).you.stride.allows(move) {
-      @has_made(move, old self) and @goes_on_from(old self, move)
-    } else {
-      @stands_as(old self)
-    }
-  }
+  claim @has_played_line(moves, old self) and @has_not_spilled_since((old @choices).size + 1)
+  claim if @choices.size == (old @choices).size + 1 { @has_made(moves[0], old self) }
 
   var observations = List<Text>(), played = 0, reason: Text? = none
   while played < moves.size and @race.outcome(@course.floor) is none {
+    invariant identical(@course, old @course) and @is_over == @has_won_the_last_room()
+    invariant @race.you.glass is :full(_) or @race.outcome(@course.floor) is not none
+    invariant 0 <= played <= moves.size and @has_played(moves[..played], old self)
+    invariant @has_not_spilled_since((old @choices).size + 1)
+    invariant if played == 1 { @has_made(moves[0], old self) }
+
     reason = @refusal(moves[played], is_forecast_shown: played == 0)
     if reason is not none { break }
     observations.append(@make(moves[played]))
