@@ -5,6 +5,9 @@
   on one line" has the letters played in order, but no screen is shown for the later ones, so that
   spill would be a surprise. The ticket doesn't name rule 3, so the rule is kept, and the line stops
   before that letter. To play on through such a spill, rule 3 would have to change.
+- Should a line have a greatest length? Rule 14 says "however long the line", but all of a line has
+  to be read to understand it and count its moves. That alone takes about 3 seconds at 500 million
+  letters. The ticket gives no limit, so there is none.
 
 ## Rules that must always hold
 1. His glass and mine obey the same arithmetic.

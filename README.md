@@ -111,7 +111,9 @@ doesn't is only tested. So are reading your commands and printing the screens an
 - What a line of moves prints. Its observations, its screen and its count of moves not played are
   compared with a game in which the same letters are typed one to a line.
 - The counts after a win, and that the observer never refers to a turn that was taken back.
-- Speed. The slowest advice that was found, in rooms 5 and 6, has to come within 3 seconds.
+- Speed. The slowest advice that was found, in rooms 5 and 6, has to come within 3 seconds. So does
+  the answer to a line of 50 million moves, and to one that loses a whole race in room 6. Run these
+  by `stet test --thorough --scripts`, since without `--thorough` the scripts get a slower build.
 
 ## What's checked as it runs
 The program panics if a plan isn't a rectangle with two doors and a far table, if a waiter is
