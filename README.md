@@ -59,7 +59,8 @@ Turn 15 limits only the advice. A later win still counts.
 
 ## What's proved
 These hold for any position and any moves, as long as the program doesn't panic or hang. That it
-doesn't is only tested. So are reading your commands and printing the screens and verdicts.
+doesn't is only tested. So are reading what you type, and all that's printed: the screens, the
+observations, the verdicts and the advice.
 - **Water.** Both waiters start alike and obey the same rules. Each glass follows the sum above, and
   spills just when it's past 3 either way. So each ripple reaches the other glass exactly one turn
   later. Each move's ripple is the one in the table above.
@@ -75,28 +76,27 @@ doesn't is only tested. So are reading your commands and printing the screens an
   keep to a shortest way, his ripples can at most double the turns that it takes, after any refill
   that you already owe. The same goes for him.
 - **Winning.** A waiter wins just when he's at the far table with a full glass, and the other isn't.
-  No turn is played once someone has finished. Only a win leads on to the next room, and a line that
-  isn't a possible move plays no turn.
+  No turn is played once someone has finished. Only a win leads on to the next room. An impossible
+  move, or a line that isn't understood, plays no turn.
 - **His search.** In room N he looks N turns ahead, from the race as it stood before you chose. He
-  picks a move that makes sure of the largest lead in turns to go, whatever you do in that time. He
-  plays for that lead, so he may stand and wait, or pass up a certain win. After 30 turns he makes
-  only moves that bring him nearer, and takes the best of those. Of equally good moves he takes the
-  one with the least to go, then the one with the calmest water, then the first of h, f, l, r, s.
-- **Every race ends,** whatever you do, within 31 turns plus twice the room's longest distance.
-  Turns that you take back don't count.
+  picks the move with the largest lead in turns to go, supposing that you do your worst. So he may
+  stand and wait, or pass up a certain win. After 30 turns he picks only among moves that bring him
+  nearer, though he still looks ahead as if he could wait. In a tie he takes the least to go, then
+  the calmest water, counting a spill as level, then the first of h, f, l, r, s.
+- **Every race ends,** whatever you do, within 31 turns plus twice the room's longest distance,
+  which is the most turns that a shortest way to the far table can take. Turns that you take back
+  don't count.
 - **A line of moves.** Its moves are played in order. Each leaves the race just as it would on a
   line of its own, and is recorded as a move of its own for `back`. The line stops only at a
   verdict, at an impossible move, or before a move after its first that would spill your glass. No
   move after its first ever spills it.
-- **Going back.** It puts the race, the turn number and the record of your moves back just as they
-  were before that move, and where a move leads depends on nothing else but the room. So the race
-  goes on as if you had never made the moves that you took back. It never reaches into an earlier
-  race, and any other N leaves the race as it was.
+- **Going back.** The race goes on as if you had never made the moves that you took back. It never
+  reaches into an earlier race. If you didn't choose a move on turn N, `back N` changes nothing.
 - **Advice.** The search finds a hint just when some moves win by turn 15, against him as he really
   plays. No moves win sooner than the turn that it names, ties go to the first of h, f, l, r, s, and
   following hints wins on that turn. The last chance is the latest of your choices from which some
   moves win by turn 15. Asking for a hint never changes the race. That the game asks the search
-  about the race in hand, and prints what it found, is only tested.
+  about the race that you're playing is only tested.
 
 ## What's only tested
 - For each of the six rooms: the map and the blocked squares match its plan, the doors are equally
