@@ -421,12 +421,12 @@ test "the rules on the first screen explain the new words, and give the limit on
   expect rules.contains(each("Type back ", " back 5 ", "Type hint ", "by turn {coach.last_turn}."))
 }
 
-// A hint is one line and the prompt, and leaves the race and the observer as they were.
+// Returns the advice, which is followed by the prompt and leaves the race and the observer alone.
 fn Session.ask_for_hint(edit self) -> Text {
   before = copy self
-  [line, prompt] = @answer("hint") else panic("not one line and the prompt")
-  expect prompt == before.prompt() and self == Session { ..before, aid: @aid }
-  line
+  var lines = @answer("hint")
+  expect lines.pop() == before.prompt() and self == Session { ..before, aid: @aid }
+  lines.join("\n")
 }
 
 test "a hint names the move that wins soonest, until you've won" {
@@ -441,10 +441,37 @@ test "a hint names the move that wins soonest, until you've won" {
   expect session.ask_for_hint() == "You have already won."
 }
 
-test "when it's too late, or the race is lost or drawn, a hint gives the last chance" {
+fn no_win_in_time(last_chance: Int) -> Text {
+  """
+    No moves win by turn 15, and hints look no further. A later win still counts.
+    {last_chance_was(last_chance)}
+    """
+}
+
+test "when no moves win by turn 15, a hint says so, and it's too late only after the verdict" {
   var session = Session.new(:breakfast_room)
-  _ = session.type_keys(each("frlfh", "frlfhslr", "frlfhhhhhhhhhh"))
+  _ = session.type_keys("frlfh")
+  expect session.ask_for_hint() == no_win_in_time(5)
+  _ = session.answer("again")
+  (keys, ending) = each(("frlfhslr", "Nobody wins."), ("frlfhhhhhhhhhh", "You lose."))
+  _ = session.type_keys(keys)
+  expect session.screen().any(line => line.ends_with(ending))
   expect session.ask_for_hint() == "Too late. {last_chance_was(5)}"
+}
+
+test "one move from a win on turn 16, a hint doesn't say that it's too late, and isn't counted" {
+  var session = Session.new(:banquet_hall)
+  _ = session.type_keys("frrlhlfrslhhfh")
+  expect session.ask_for_hint() == no_win_in_time(12)
+  expect session.type_keys("l").contains("in 16 turns. You win.\nUnaided.\n")
+}
+
+test "when no moves win by turn 15, going back to the last chance gets a hint that does" {
+  var session = Session.new(:banquet_hall)
+  _ = session.type_keys("frrlhlfrslh")
+  expect session.ask_for_hint() == no_win_in_time(12)
+  _ = session.answer("back 12")
+  expect session.ask_for_hint() == "Hint: f (faster) can win on turn 15."
 }
 
 test "a tie goes to the first of h, f, l, r, s, and a hint can mend a spill on arrival" {
