@@ -403,6 +403,12 @@ fn Session.go_back(edit self, turn: Int?) -> List<Text> {
 }
 
 fn Session.give_hint(edit self) -> Text {
+  // Advice says no more than is known. A race that goes on may yet be won after turn 15.
+  spec ended = (old @race).outcome((old @course).floor)
+  claim result.starts_with("Too late") == (ended is some(:he_won | :dead_heat))
+  claim result.starts_with("No moves win by turn 15,")
+    == (ended is none and not coach.can_win(@course, @room.foresight, @position(), 15))
+
   outcome = @race.outcome(@course.floor)
   if outcome == :you_won { return "You have already won." }
   if outcome is none and coach.hint(@course, @room.foresight, @position()) is some(hint) {

@@ -227,7 +227,7 @@ type Line =
 
 type SmallTurn = Int where 0 <= it <= 8
 
-test "whatever is typed, the answer fits 80 columns and ends in a question" (
+test "any answer fits 80 columns, ends in a question, and says too late only after a verdict" (
   room: Room,
   lines: List<Line>,
 ) {
@@ -248,6 +248,10 @@ test "whatever is typed, the answer fits 80 columns and ends in a question" (
   for line in typed + ["hint"] {
     answer = session.answer(line)
     expect answer.all(printed => printed.size <= 80)
+    if answer.join(" ").lower_ascii().contains("too late") {
+      expect session.race.outcome(session.course.floor) is not none
+    }
+
     if session.is_over { return }
     expect answer.last() == session.prompt()
   }
