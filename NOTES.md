@@ -22,7 +22,8 @@
 9. A move takes me straight ahead by my pace, and never through a table or a wall.
 10. After going back, the race goes on exactly as if I had never made the moves that I took back.
 11. Advice is never wrong. Following hints wins on the turn named, no moves win sooner, and when I'm
-    told that it's too late, no moves win by turn 15.
+    told that no moves win by turn 15, none do. I'm never told that it's too late while the race is
+    still going on.
 12. Asking for a hint never changes the race.
 13. The moves that a line plays do just what they'd have done typed one to a line, with the same
     observations.
@@ -61,7 +62,10 @@
   an earlier race. With nothing to take back, or an N that isn't the digits of a turn on which you
   chose a move, one line says why and nothing changes.
 - Of the moves that win equally soon, a hint names the first of h, f, l, r, s. It makes no
-  observation. When it's too late it gives the last chance, and after a win it says that you've won.
+  observation. When no moves win by turn 15, it prints `No moves win by turn 15, and hints look no
+  further. A later win still counts.` and then the last chance on a second line, whether or not a
+  later win exists. After a loss or a dead heat it's one line, `Too late.` and the last chance.
+  After a win it says that you've won.
 - The line after a winning verdict counts the hints that named a move, even the same one twice, and
   the moves taken back, of which a refill isn't one. It's `Unaided.` if both are 0. Running a room
   again keeps the counts, and the next room starts at 0.

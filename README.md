@@ -51,16 +51,18 @@ This is the first room after `f`, `r` and `l`:
   verdict too, unless it ended the game. The observer remembers.
 - `hint` names the move that wins soonest, against him as he really plays, if you can still win by
   turn 15. It plays no turn.
-- If you can't, it gives your last chance: the latest turn on which some moves would still have won
-  by turn 15. You're also told that after a loss or a dead heat.
+- If you can't, it says that no moves win by turn 15, and gives your last chance: the latest turn on
+  which some moves would still have won by turn 15. You're also told your last chance after a loss
+  or a dead heat, and only then does `hint` say that it's too late.
 - A win says how many hints you had in that room, and how many moves you took back.
 
-Turn 15 limits only the advice. A later win still counts.
+Hints look no further than turn 15, so they can't tell you whether there's a later win. One still
+counts.
 
 ## What's proved
 These hold for any position and any moves, as long as the program doesn't panic or hang. That it
 doesn't is only tested. So are reading what you type, and all that's printed: the screens, the
-observations, the verdicts and the advice.
+observations, the verdicts and the advice, apart from the two phrases under "Advice".
 - **Water.** Both waiters start alike and obey the same rules. Each glass follows the sum above, and
   spills just when it's past 3 either way. So each ripple reaches the other glass exactly one turn
   later. Each move's ripple is the one in the table above.
@@ -95,8 +97,10 @@ observations, the verdicts and the advice.
 - **Advice.** The search finds a hint just when some moves win by turn 15, against him as he really
   plays. No moves win sooner than the turn that it names, ties go to the first of h, f, l, r, s, and
   following hints wins on that turn. The last chance is the latest of your choices from which some
-  moves win by turn 15. Asking for a hint never changes the race. That the game asks the search
-  about the race that you're playing is only tested.
+  moves win by turn 15. Asking for a hint never changes the race. A hint begins `Too late` just
+  when you've lost or it's a dead heat, and `No moves win by turn 15` just when your race goes on
+  and none do. That the move and the turns that it names are the ones that the search finds for
+  your race is only tested.
 
 ## What's only tested
 - For each of the six rooms: the map and the blocked squares match its plan, the doors are equally
@@ -108,6 +112,8 @@ observations, the verdicts and the advice.
 - In each of rooms 3 to 6 there's a race in which he stops dead when he could have walked on.
 - The commands, and the numbers in the printed rules. The verdicts and the observations are compared
   with what happened, in close finishes and for every kind of move.
+- That no other answer says "too late" during a race, and that races which go past turn 15 can be
+  won, in rooms 4 and 6.
 - What a line of moves prints. Its observations, its screen and its count of moves not played are
   compared with a game in which the same letters are typed one to a line.
 - The counts after a win, and that the observer never refers to a turn that was taken back.

@@ -1,5 +1,5 @@
 // Advice for the player. The same moves from you always get the same moves from him, so trying
-// yours against his real answers settles whether a race can still be won.
+// yours against his real answers settles whether a race can be won by a given turn.
 part winning
 
 import ./course { Course, a_turn_gains_at_most_one }
@@ -18,7 +18,7 @@ pub fn Position.turn(self) -> Int { @turns_played + 1 }
 
 pub data Hint { move: Move, winning_turn: Int }
 
-// The move that wins soonest. This is none if it's too late.
+// The move that wins soonest. This is none if no moves win by the last turn, though some may later.
 pub fn hint(course: Course, foresight: Foresight, position: Position) -> Hint? {
   proved require position.is_in_play(course)
   claim (result is none) == not can_win(course, foresight, position, 15)
@@ -42,7 +42,7 @@ pub fn hint(course: Course, foresight: Foresight, position: Position) -> Hint? {
   none
 }
 
-// The latest of these positions from which you could still have won.
+// The latest of these positions from which you could still have won by the last turn.
 pub fn last_chance(course: Course, foresight: Foresight, positions: [Position]) -> Position? {
   proved require every position in positions { position.is_in_play(course) }
   claim match result {

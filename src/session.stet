@@ -30,9 +30,9 @@ const rules = """
   your glass, and you're told how many moves weren't played.
 
   Type back to take back your last move, or back 5 to return to turn 5, even
-  after a verdict. Type hint for the move that wins soonest. Once it's too late,
-  you're told the turn that was your last chance. This advice is only about
-  winning by turn 15. A later win still counts, and any win lists your help.
+  after a verdict. Type hint for the move that wins soonest. Hints look no
+  further than turn 15. If no moves win by then, you're told your last chance to
+  win by turn 15. A later win still counts, and any win lists your help.
   """
 
 type Command =
@@ -270,7 +270,7 @@ pub fn Session.answer(edit self, line: Str) -> List<Text> {
     :again => @enter(@room)
     :back => @go_back(@choices.last()?.turn())
     :back_to(turn) => @go_back(turn)
-    :hint => [@give_hint(), @prompt()]
+    :hint => @give_hint() + [@prompt()]
     :blank if outcome is some(last) => @enter(@room_after(last))
     :moves(moves) if outcome is none => @attempt(moves)
     :moves(_) | :blank => [@prompt()]
@@ -402,21 +402,25 @@ fn Session.go_back(edit self, turn: Int?) -> List<Text> {
   lines + [""] + @screen()
 }
 
-fn Session.give_hint(edit self) -> Text {
+fn Session.give_hint(edit self) -> List<Text> {
   // Advice says no more than is known. A race that goes on may yet be won after turn 15.
   spec ended = (old @race).outcome((old @course).floor)
-  claim result.starts_with("Too late") == (ended is some(:he_won | :dead_heat))
-  claim result.starts_with("No moves win by turn 15,")
+  claim result.any(line => line.starts_with("Too late")) == (ended is some(:he_won | :dead_heat))
+  claim result.any(line => line.starts_with("No moves win by turn 15,"))
     == (ended is none and not coach.can_win(@course, @room.foresight, @position(), 15))
 
   outcome = @race.outcome(@course.floor)
-  if outcome == :you_won { return "You have already won." }
-  if outcome is none and coach.hint(@course, @room.foresight, @position()) is some(hint) {
+  if outcome == :you_won { return ["You have already won."] }
+  if outcome is not none { return ["Too late. {@last_chance()}"] }
+  if coach.hint(@course, @room.foresight, @position()) is some(hint) {
     @aid.hints += 1
-    return "Hint: {hint.move.key()} ({hint.move.name}) can win on turn {hint.winning_turn}."
+    return ["Hint: {hint.move.key()} ({hint.move.name}) can win on turn {hint.winning_turn}."]
   }
 
-  "Too late. {@last_chance()}"
+  [
+    "No moves win by turn {coach.last_turn}, and hints look no further. A later win still counts.",
+    @last_chance(),
+  ]
 }
 
 fn Session.screen(self) -> List<Text> { @scene() + [@prompt()] }
