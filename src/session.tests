@@ -395,6 +395,38 @@ test "the observer refers you to a turn that stands, and not to one that you too
   expect answer.contains("Subject A refilled.") and answer.contains("See observation") == is_cited
 }
 
+// The number of each observation of a spill of yours, and of the one that it refers you to.
+fn spills_in(printed: [Text]) -> List<(Int, Int?)> {
+  printed.join(" ").split_text("Observation ").filter_map(note => {
+    if not note.contains("Subject A spilled.") and not note.contains("Subject A's water over") {
+      return none
+    }
+
+    number = note.cut('.').0.to_int() else panic("an observation has no number")
+    (number, note.cut_text("See observation ").1?.cut('.').0.to_int())
+  })
+}
+
+// Types each word as a line, in a new game.
+fn spills_after(room: Room, words: Str) -> List<(Int, Int?)> {
+  var session = greeted(room)
+  spills_in(words.words().list().flat_map(word => session.answer(word)))
+}
+
+test "taking back a dead stop leaves the one before it, and making it again gives it a new number" {
+  expect spills_after(:winter_garden, "f l l l l h") == [(7, 6)]
+  expect spills_after(:winter_garden, "f l l l l l back h") == [(9, 6)]
+  expect spills_after(:winter_garden, "f l l l l back l h") == [(9, 8)]
+}
+
+test "a spill that you took back hasn't used up the reference to a dead stop" {
+  expect spills_after(:grill_room, "l h f h back h") == [(4, none), (6, 5), (9, 5)]
+}
+
+test "a spill that stands has used up the reference to a dead stop, even after going back" {
+  expect spills_after(:grill_room, "l h f r h h back f") == [(4, none), (7, 5), (11, none)]
+}
+
 fn last_chance_was(turn: Int) -> Text {
   "Your last chance to win by turn 15 was turn {turn}: type back {turn}."
 }
