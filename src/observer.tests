@@ -73,6 +73,57 @@ test "after going back, a spill refers to his pause only if that wasn't taken ba
   expect spill_after_pause(5, turn).contains("See observation") == (turn > 3)
 }
 
+type Step = turn(has_spilled: Bool, has_stopped: Bool) | back(TurnsBack) | start
+type TurnsBack = Int where 1 <= it <= 6
+
+// A turn that stands, with the number of its observation and of the one that it referred you to.
+data Noted { observation: Int, has_stopped: Bool, reference: Int? }
+
+// What a spill on the next turn should refer you to.
+fn reference_after(standing: [Noted]) -> Int? {
+  stop = try standing.last_items(4).last_where(noted => noted.has_stopped)
+  if standing.any(noted => noted.reference == stop.observation) { return none }
+  stop.observation
+}
+
+test "a spill refers to his last dead stop that stands, within four turns, unless one has already" (
+  steps: List<Step>,
+) {
+  floor = Floor.new(plan)
+  start = Race.new(floor)
+  before = Race {
+    you: Waiter { ..start.you, glass: :full(3) },
+    him: Waiter { ..start.him, stride: start.him.stride.step(floor, :faster).stride },
+  }
+
+  var observer = Observer.new(), standing = List<Noted>()
+  for at, step in steps {
+    match step {
+      :turn(has_spilled, has_stopped) => {
+        turn = Turn {
+          number: standing.size + 1,
+          before,
+          your_move: if has_spilled { :faster } else { :hold },
+          his_move: if has_stopped { :slower } else { :hold },
+        }
+
+        note = observer.note_turn(:breakfast_room, floor, turn).join(" ")
+        reference = note.cut_text("See observation ").1?.cut('.').0.to_int()
+        expect reference == if has_spilled { reference_after(standing) } else { none }
+        standing.push(Noted { observation: at + 1, has_stopped, reference })
+      }
+      :back(turns) => {
+        standing.truncate(max(standing.size - turns, 0))
+        _ = observer.note_going_back(:breakfast_room, standing.size + 1)
+      }
+      :start => {
+        standing.clear()
+        _ = observer.note_start(:breakfast_room)
+      }
+    }
+  }
+}
+
 test "going back gets one observation, which is different in each room" {
   notes = Room.all.map(room => {
     var observer = Observer.new()

@@ -427,6 +427,40 @@ test "a spill that stands has used up the reference to a dead stop, even after g
   expect spills_after(:grill_room, "l h f r h h back f") == [(4, none), (7, 5), (11, none)]
 }
 
+// Numbers run on when you go back, so this gives each reference as a place among these
+// observations.
+fn references_in(printed: [Text]) -> List<Int?> {
+  numbers = observation_numbers(printed.join("\n"))
+  spills_in(printed).map(((_, stop)) => stop.map(number => {
+    numbers.find(number) else panic("a spill refers to an observation that doesn't stand")
+  }))
+}
+
+// A move that's made twice. The first time it's followed by others, and they're all taken back.
+data Rethink { kept: Move, tried: Tried }
+type Tried = List<Move> where it.size <= 2
+type Rethinks = List<Rethink> where it.size <= 12
+
+test "whatever you take back, a spill refers to the same dead stop as if you had never made it" (
+  room: Room,
+  rethinks: Rethinks,
+) {
+  set_time_limit(120s)
+  var session = greeted(room), fresh = greeted(room)
+  var standing = List<Text>(), expected = List<Text>()
+  for rethink in rethinks {
+    turn = session.position().turn()
+    for move in [rethink.kept] + rethink.tried { _ = session.answer(move.key()) }
+    if session.is_over { return }
+    _ = session.answer("back {turn}")
+
+    standing.append(session.answer(rethink.kept.key()))
+    expected.append(fresh.answer(rethink.kept.key()))
+    expect references_in(standing) == references_in(expected)
+    if session.race.outcome(session.course.floor) is not none { return }
+  }
+}
+
 fn last_chance_was(turn: Int) -> Text {
   "Your last chance to win by turn 15 was turn {turn}: type back {turn}."
 }
