@@ -28,6 +28,8 @@
 13. The moves that a line plays do just what they'd have done typed one to a line, with the same
     observations.
 14. Any answer comes within 3 seconds, however long the line.
+15. Whatever I've taken back, a spill refers me to the same dead stop, or to none, as if I had only
+    ever made the moves that stand.
 
 ## Other rules
 - Finishing on the same turn is a dead heat. Nobody wins, and the room is run again.
@@ -56,8 +58,9 @@
 - "Carpet dry" is about the turn, so it can come straight after "Carpet wet".
 - Each going back gets one observation, and the observer likes it less in each room. His numbers run
   on, glasses stay set, and he doesn't make an aside again.
-- If you spill within four turns of B's last dead stop, the observer refers you to it, once. He
-  doesn't if that stop has been taken back.
+- A spill of yours refers you to the observation of B's last dead stop before that turn, in this
+  race as it now stands, if that was within four turns and no spill that stands has referred to it.
+  A stop or a spill that you took back counts for nothing here.
 - `back` and `back N` work after a verdict, except the win that ends the game. They never reach into
   an earlier race. With nothing to take back, or an N that isn't the digits of a turn on which you
   chose a move, one line says why and nothing changes.

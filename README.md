@@ -116,7 +116,9 @@ observations, the verdicts and the advice, apart from the two phrases under "Adv
   won, in rooms 4 and 6.
 - What a line of moves prints. Its observations, its screen and its count of moves not played are
   compared with a game in which the same letters are typed one to a line.
-- The counts after a win, and that the observer never refers to a turn that was taken back.
+- The counts after a win.
+- The dead stop that a spill refers you to. It's compared with the rule, and with a game in which
+  you made only the moves that stand.
 - Speed. The slowest advice that was found, in rooms 5 and 6, has to come within 3 seconds. So does
   the answer to a line of 50 million moves, and to one that loses a whole race in room 6. Run these
   by `stet test --thorough --scripts`, since without `--thorough` the scripts get a slower build.

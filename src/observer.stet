@@ -10,14 +10,14 @@ import ./water { Ripple }
 // A spill this soon after he has stopped dead refers the reader back to that observation.
 const memory_turns = 4
 
-// A dead stop of B's, and the observation that recorded it.
-data Stop { turn: Int, observation: Int }
+// A dead stop of B's, with the observation that recorded it, or a spill of yours.
+type Event = stop(observation: Int) | spill
 
 pub type Observer {
   count: Int = 0,
   glasses_set: Int = 2,
   asides_made: Map<Room, Int> = Map(),  // has an entry for each room that has been entered
-  last_stop: Stop? = none,              // in this race, as it now stands
+  events: List<(Int, Event)> = [],      // with their turns, in this race as it now stands
   has_seen_passing: Bool = false,
 }
 
@@ -60,7 +60,7 @@ fn deed(floor: Floor, waiter: Waiter, move: Move) -> Deed {
 }
 
 pub fn Observer.note_start(edit self, room: Room) -> List<Text> {
-  @last_stop = none
+  @events.clear()
   if @asides_made.has(room) { return @record(["Trial repeated. The carpet has dried."]) }
 
   @asides_made[room] = 0
@@ -76,10 +76,12 @@ pub fn Observer.note_turn(edit self, room: Room, floor: Floor, turn: Turn) -> Li
 
   if after.you.glass is :spilled {
     notes.push(spill("A", "B", before.you, after.you.sent))
-    if @last_stop.take() is some(stop) and turn.number - stop.turn <= memory_turns {
+    if @stop_to_cite(turn.number) is some(observation) {
       // With a capital, this would look like a new observation if the line broke after "See".
-      notes.push("See observation {stop.observation}.")
+      notes.push("See observation {observation}.")
     }
+
+    @events.push((turn.number, :spill))
   }
 
   if after.him.glass is :spilled { notes.push(spill("B", "A", before.him, after.him.sent)) }
@@ -88,7 +90,7 @@ pub fn Observer.note_turn(edit self, room: Room, floor: Floor, turn: Turn) -> Li
   if his is :paused | :bumped_table | :bumped_wall {
     if is_quiet { notes.push("Carpet dry.") }
     notes.push(@set_another_glass())
-    @last_stop = Stop { turn: turn.number, observation: @count + 1 }
+    @events.push((turn.number, :stop(@count + 1)))
     is_quiet = false
   }
 
@@ -104,6 +106,12 @@ pub fn Observer.note_turn(edit self, room: Room, floor: Floor, turn: Turn) -> Li
   @record(notes)
 }
 
+// The observation that a spill on this turn refers to. Only the first spill after a stop does.
+fn Observer.stop_to_cite(self, turn: Int) -> Int? {
+  (stopped_on, :stop(observation)) = (try @events.last()) else return none
+  if turn - stopped_on <= memory_turns { observation } else { none }
+}
+
 // The other waiter is blamed if the water would have stayed in without his ripple.
 fn spill(subject: Str, other: Str, waiter: Waiter, own: Ripple) -> Text {
   if waiter.glass.after(0, own) is :spilled {
@@ -115,7 +123,7 @@ fn spill(subject: Str, other: Str, waiter: Waiter, own: Ripple) -> Text {
 
 // That turn and those after it have been taken back. He remembers them, but no longer cites them.
 pub fn Observer.note_going_back(edit self, room: Room, turn: Int) -> List<Text> {
-  if @last_stop is some(stop) and stop.turn >= turn { @last_stop = none }
+  @events.retain(((happened_on, _)) => happened_on < turn)
   @record(["Subject A went back to turn {turn}.", remarks.on_going_back(room)])
 }
 

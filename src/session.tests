@@ -421,6 +421,8 @@ test "taking back a dead stop leaves the one before it, and making it again give
 
 test "a spill that you took back hasn't used up the reference to a dead stop" {
   expect spills_after(:grill_room, "l h f h back h") == [(4, none), (6, 5), (9, 5)]
+  expect spills_after(:winter_garden, "f r f f h h back h") == [(7, 6), (10, 6)]
+  expect spills_after(:unlisted_room, "h l h h l f back h h h") == [(6, none), (8, 7), (13, 7)]
 }
 
 test "a spill that stands has used up the reference to a dead stop, even after going back" {
