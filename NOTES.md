@@ -1,13 +1,7 @@
 # Notes
 
 ## Open questions
-- Should a line of moves be allowed to spill on a letter after its first? The ticket "Several moves
-  on one line" has the letters played in order, but no screen is shown for the later ones, so that
-  spill would be a surprise. The ticket doesn't name rule 3, so the rule is kept, and the line stops
-  before that letter. To play on through such a spill, rule 3 would have to change.
-- Should a line have a greatest length? Rule 14 says "however long the line", but all of a line has
-  to be read to understand it and count its moves. That alone takes about 3 seconds at 500 million
-  letters. The ticket gives no limit, so there is none.
+None.
 
 ## Rules that must always hold
 1. His glass and mine obey the same arithmetic.
@@ -27,7 +21,7 @@
 12. Asking for a hint never changes the race.
 13. The moves that a line plays do just what they'd have done typed one to a line, with the same
     observations.
-14. Any answer comes within 3 seconds, however long the line.
+14. Any answer comes within 3 seconds, for lines of up to 50 million moves.
 15. Whatever I've taken back, a spill refers me to the same dead stop, or to none, as if I had only
     ever made the moves that stand.
 
@@ -44,11 +38,12 @@
   may come between them, though whitespace at the ends is ignored, as on any line. Each turn gets
   its observation, and then there's one screen. Each letter is a move of its own, and a refill uses
   none.
-- Such a line stops at a verdict, at an impossible move, or before any letter but the first that
+- A line has no greatest length, but one of over 50 million moves may take more than 3 seconds.
+- A line of moves stops at a verdict, at an impossible move, or before any letter but the first that
   would spill your glass. The moves played stand, and the last line before the prompt counts the
-  rest: `Moves not played: 2.` Just before it comes the impossible move's usual reason, or
-  `Your next move, h (hold), would spill.` If nothing was played there's no screen. The win that
-  ends the game gets no count. His spills don't stop a line.
+  rest: `Moves not played: 2.` Just before it comes the impossible move's usual reason, or `Your
+  next move, h (hold), would spill.` If nothing was played there's no screen. The win that ends the
+  game gets no count. His spills don't stop a line.
 - He looks one turn ahead in room 1, and one more in each room after it. The same moves from you
   always get the same moves from him.
 - He may stand and wait for up to 30 turns of a race. After that he makes only moves that bring him

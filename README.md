@@ -11,7 +11,8 @@ taking notes.
 ## Playing
 Type a move, or several on one line, such as `frlf`, to get each turn's observation and then one
 screen. A line stops at a verdict, at an impossible move, or before any move but its first that
-would spill your glass, and you're told how many moves weren't played.
+would spill your glass, and you're told how many moves weren't played. A line has no greatest
+length. Any answer comes within 3 seconds, for lines of up to 50 million moves.
 
 You both move at once, 0, 1 or 2 squares by your pace.
 
