@@ -63,7 +63,7 @@ counts.
 ## What's proved
 These hold for any position and any moves, as long as the program doesn't panic or hang. That it
 doesn't is only tested. So are reading what you type, and all that's printed: the screens, the
-observations, the verdicts and the advice, apart from the two phrases under "Advice".
+observations, the verdicts and the advice.
 - **Water.** Both waiters start alike and obey the same rules. Each glass follows the sum above, and
   spills just when it's past 3 either way. So each ripple reaches the other glass exactly one turn
   later. Each move's ripple is the one in the table above.
@@ -98,10 +98,10 @@ observations, the verdicts and the advice, apart from the two phrases under "Adv
 - **Advice.** The search finds a hint just when some moves win by turn 15, against him as he really
   plays. No moves win sooner than the turn that it names, ties go to the first of h, f, l, r, s, and
   following hints wins on that turn. The last chance is the latest of your choices from which some
-  moves win by turn 15. Asking for a hint never changes the race. A hint begins `Too late` just
-  when you've lost or it's a dead heat, and `No moves win by turn 15` just when your race goes on
-  and none do. That the move and the turns that it names are the ones that the search finds for
-  your race is only tested.
+  moves win by turn 15. Asking for a hint never changes the race. The advice that's chosen
+  for `hint` says `Too late` just after a loss or a dead heat, and `No moves win by turn 15` just
+  when your race goes on and none do. That it's then printed, and names the move and the turns that
+  the search finds for your race, is only tested.
 
 ## What's only tested
 - For each of the six rooms: the map and the blocked squares match its plan, the doors are equally
