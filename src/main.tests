@@ -14,6 +14,14 @@ test "each line is answered before the next is typed" with scenarios {
   })
 }
 
+test "quitting ends the game, and what's typed after it gets no answer" with scenarios {
+  with_game(() => {
+    before = run_command("", input: "f\n").stdout
+    expect run_command("", input: "f\nq\nf\n")
+      == CommandResult { exit_code: 0, stdout: "{before}You set down the tray.\n" }
+  })
+}
+
 test "the end of the input ends the game, after a last line that has no line feed" with scenarios {
   with_game(() => {
     ran = run_command("", input: "f\r\nh")

@@ -761,3 +761,60 @@ test "whatever line is typed, you spill only as the screen before it said" (
     if said.contains("Observation") { screen = answer }
   }
 }
+
+// That observation's words, on one line and without its number.
+fn observation(printed: [Text], number: Int) -> Text {
+  rest = printed.join("\n").cut_text("Observation {number}. ").1 else panic("no such observation")
+  rest.cut_text("\n\n").0.cut_text("\nObservation ").0.replace("\n", " ")
+}
+
+test "the glasses are counted in words up to twelve, and then in digits" {
+  var session = greeted(:breakfast_room), losses = List<Text>()
+  for _ in 0..11 {
+    losses.push(session.type_line("hhhhhhhh").replace("\n", " "))
+    _ = session.answer("")
+  }
+
+  expect losses[0].contains("Three glasses now set.")
+  expect losses[9].contains("Twelve glasses now set.")
+  expect losses[10].contains("13 glasses now set.")
+}
+
+test "the first time that the waiters share a square is remarked on, and only the first" {
+  var session = greeted(:breakfast_room)
+  printed = ["f", "r", "l", "again", "f", "r", "l"].flat_map(line => session.answer(line))
+  expect observation(printed, 3)
+    .ends_with("Subject A reports a smell of starch, and a murmured apology.")
+  expect observation(printed, 7).ends_with("Subject B turned left. No wires found.")
+}
+
+test "a dead heat is observed, and sets a glass" {
+  var session = greeted(:breakfast_room)
+  expect observation([session.type_keys("frlfhslr")], 11)
+    == "Both glasses set down together. Only one sound. Three glasses now set."
+}
+
+test "a loss in the last room is observed, and sets a glass" {
+  var session = greeted(:unlisted_room)
+  answer = session.type_keys("rflfrslfrl")
+  expect answer.contains("in 13 turns. You lose.")
+  expect observation([answer], 15)
+    == "I served first. Correction: Subject B served first. Three glasses now set."
+}
+
+test "the screen counts one turn to go in the singular" {
+  var session = greeted(:breakfast_room)
+  answer = session.type_line("frlfshhl")
+  expect answer.contains("Breakfast Room, turn 9\n")
+  expect answer.contains("You (A) walking north, 1 turn to go\n")
+  expect answer.contains("Him (B) running north, 2 turns to go\n")
+}
+
+test "back N may have capitals, a tab and leading zeros" {
+  var session = greeted(:breakfast_room), fresh = greeted(:breakfast_room)
+  _ = session.answer("frlf")
+  answer = session.type_line("BACK\t003")
+  expect observation([answer], 6).starts_with("Subject A went back to turn 3.")
+  expect answer.cut_text("\n\n+").1 == fresh.type_line("fr").cut_text("\n\n+").1
+  expect answer.contains("Breakfast Room, turn 3\n")
+}
