@@ -3,18 +3,12 @@
 part winning
 
 import ./course { Course, a_turn_gains_at_most_one }
-import ./race { Race }
+import ./position { Position }
 import ./rival { Foresight }
 import ./walking { Move }
 
 // Advice is only about wins on or before this turn.
 pub const last_turn = 15
-
-// All that the rest of a race depends on, in a given room.
-pub data Position { race: Race, turns_played: Int }
-
-// The turn that's about to be played.
-pub fn Position.turn(self) -> Int { @turns_played + 1 }
 
 pub data Hint { move: Move, winning_turn: Int }
 

@@ -1,3 +1,4 @@
+import ./race { Race }
 import ./rooms { Room }
 
 fn played(course: Course, room: Room, position: Position, move: Move) -> Position {
@@ -8,7 +9,7 @@ fn played(course: Course, room: Room, position: Position, move: Move) -> Positio
 
 // Plays moves that are given by their letters, and the refills that they cause.
 fn after_keys(course: Course, room: Room, keys: Str) -> Position {
-  var position = Position { race: Race.new(course.floor), turns_played: 0 }
+  var position = Position.start(course.floor)
   for key in keys.bytes {
     move: Move = Move.all.first_where(move => move.name[0] == key) else panic("not a move")
     position = played(course, room, position, move)

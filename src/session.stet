@@ -1,8 +1,9 @@
 // One sitting at the terminal: it takes the player's lines, and returns the lines to print.
 import ./board
-import ./coach { Position }
+import ./coach
 import ./course { Course }
 import ./observer { Observer, Turn }
+import ./position { Position }
 import ./race { Outcome, Race }
 import ./rival
 import ./rooms { Room }
@@ -84,8 +85,7 @@ data Aid { hints: Int = 0, moves_taken_back: Int = 0 }
 pub type Session {
   room: Room,
   course: Course,
-  race: Race,
-  turns_played: Int,
+  position: Position,
   choices: List<Position>,  // where you chose each move of this race, as it now stands
   aid: Aid,
   observer: Observer,
@@ -93,20 +93,16 @@ pub type Session {
 }
   claim identical(@course, Course.new(@room.plan))
 
-  // Every race ends, whatever you do. After 30 turns he walks in, and at worst spills all the way.
-  claim @turns_played <= 31 + 2 * @course.farthest()
-  claim @turns_played <= 30
-    or @turns_played + @course.turns_at_worst(@race.him) <= 31 + 2 * @course.farthest()
+  // Every race ends, whatever you do, and wherever you go back to.
+  claim @position.will_end_in_time(@course)
+  claim every choice in @choices { choice.will_end_in_time(@course) }
 
   // Going back can only lead to an earlier turn, on which you could be asked for a move.
-  claim @course.floor.is_open(@race.you.stride.square)
+  claim @course.floor.is_open(@position.race.you.stride.square)
   claim every choice in @choices {
     choice.is_in_play(@course)
       and choice.race.you.glass is :full(_)
-      and choice.turns_played < @turns_played
-      and (choice.turns_played <= 30
-        or choice.turns_played + @course.turns_at_worst(choice.race.him)
-          <= 31 + 2 * @course.farthest())
+      and choice.turns_played < @position.turns_played
   }
   claim every later in 0..@choices.size {
     every at in 0..later { @choices[at].turns_played < @choices[later].turns_played }
@@ -114,30 +110,27 @@ pub type Session {
 
 spec fn Session.is_at_start_of(self, room: Room) -> Bool {
   @room == room
-    and @race == Race.new(@course.floor)
-    and @turns_played == 0
+    and @position.race == Race.new(@course.floor)
+    and @position.turns_played == 0
     and @choices.is_empty()
     and @can_be_asked()
 }
 
 spec fn Session.stands_as(self, before: Session) -> Bool {
-  @room == before.room
-    and @race == before.race
-    and @turns_played == before.turns_played
-    and @choices == before.choices
+  @room == before.room and @position == before.position and @choices == before.choices
 }
 
 // Where the move led depends only on the room and the position, and that position has been kept.
 spec fn Session.goes_on_from(self, before: Session, move: Move) -> Bool {
-  @position() == before.position().after_choosing(before.course, before.room.foresight, move)
-    and @choices == before.choices + [before.position()]
+  @position == before.position.after_choosing(before.course, before.room.foresight, move)
+    and @choices == before.choices + [before.position]
 }
 
 // The race and its record are just as they were when you were about to make that choice.
 spec fn Session.is_back_at(self, at: Int, before: Session) -> Bool {
   0 <= at < before.choices.size
     and @room == before.room
-    and @position() == before.choices[at]
+    and @position == before.choices[at]
     and @choices == before.choices[..at]
 }
 
@@ -153,19 +146,19 @@ spec fn Session.is_back_on(self, turn: Int?, before: Session) -> Bool {
 // The move did what its forecast said. If that was a spill it took one more turn, which refilled
 // the glass, unless he had finished by then.
 spec fn Session.has_made(self, move: Move, before: Session) -> Bool {
-  shown = before.race.forecast(before.course.floor, move)
-  turns = @turns_played - before.turns_played
+  shown = before.position.race.forecast(before.course.floor, move)
+  turns = @position.turns_played - before.position.turns_played
   if @room != before.room { return false }
-  if shown.glass is :full(_) { return turns == 1 and @race.you == shown }
+  if shown.glass is :full(_) { return turns == 1 and @position.race.you == shown }
 
-  @race.you.stride == shown.stride and match @race.you.glass {
-    :full(_) => turns == 2 and @race.you.sent == 0
-    :spilled => turns == 1 and @race.outcome(@course.floor) == :he_won
+  @position.race.you.stride == shown.stride and match @position.race.you.glass {
+    :full(_) => turns == 2 and @position.race.you.sent == 0
+    :spilled => turns == 1 and @position.race.outcome(@course.floor) == :he_won
   }
 }
 
 // Where you made that choice of this race. After the last of them comes where you are now.
-spec fn Session.position_at(self, at: Int) -> Position { @choices.get(at) else @position() }
+spec fn Session.position_at(self, at: Int) -> Position { @choices.get(at) else @position }
 
 // Whether a line goes on to this move, when it has played that many.
 spec fn is_playable(course: Course, race: Race, move: Move, played: Int) -> Bool {
@@ -180,7 +173,7 @@ spec fn Session.has_played(self, moves: [Move], before: Session) -> Bool {
   @room == before.room
     and @choices.size == start + moves.size
     and @choices[..start] == before.choices
-    and @position_at(start) == before.position()
+    and @position_at(start) == before.position
     and every at, move in moves {
       is_playable(before.course, @position_at(start + at).race, move, at)
         and @position_at(start + at + 1)
@@ -193,36 +186,37 @@ spec fn Session.has_played_line(self, moves: [Move], before: Session) -> Bool {
   played = @choices.size - before.choices.size
   0 <= played <= moves.size
     and @has_played(moves[..played], before)
-    and (played == moves.size or not is_playable(before.course, @race, moves[played], played))
+    and (played == moves.size
+      or not is_playable(before.course, @position.race, moves[played], played))
 }
 
 // From that choice on, no turn went on a refill, and none is owed.
 spec fn Session.has_not_spilled_since(self, at: Int) -> Bool {
   choice = @choices.get(at) else return true
-  @turns_played - choice.turns_played == @choices.size - at and @race.you.glass is :full(_)
+  @position.turns_played - choice.turns_played == @choices.size - at
+    and @position.race.you.glass is :full(_)
 }
 
 spec fn Session.has_won_the_last_room(self) -> Bool {
-  @room == :unlisted_room and @race.outcome(@course.floor) == :you_won
+  @room == :unlisted_room and @position.race.outcome(@course.floor) == :you_won
 }
 
 // The game goes on, and you aren't being asked for a move on a turn that you spend refilling.
 pub spec fn Session.can_be_asked(self) -> Bool {
   not @is_over
     and not @has_won_the_last_room()
-    and (@race.you.glass is :full(_) or @race.outcome(@course.floor) is not none)
+    and (@position.race.you.glass is :full(_) or @position.race.outcome(@course.floor) is not none)
 }
 
 pub fn Session.new(room: Room) -> Session {
   claim result.is_at_start_of(room)
 
   course = Course.new(room.plan)
-  race = Race.new(course.floor)
+  position = Position.start(course.floor)
   Session {
     room,
     course,
-    race,
-    turns_played: 0,
+    position,
     choices: [],
     aid: Aid {},
     observer: Observer.new(),
@@ -242,11 +236,11 @@ pub fn Session.answer(edit self, line: Str) -> List<Text> {
   claim @is_over or @can_be_asked()
 
   spec before = old self
-  spec ended = before.race.outcome(before.course.floor)
+  spec ended = before.position.race.outcome(before.course.floor)
   spec command = parse(line)
   claim @is_over == (command == :quit or @has_won_the_last_room())
   claim match command {
-    :moves([move]) if ended is none and before.race.you.stride.allows(move) =>
+    :moves([move]) if ended is none and before.position.race.you.stride.allows(move) =>
       @has_made(move, before) and @goes_on_from(before, move)
     :moves(moves) if ended is none and moves.size > 1 => @has_played_line(moves, before)
     :blank if ended == :you_won => @is_at_start_of(@room) and Int(@room) == Int(before.room) + 1
@@ -260,7 +254,7 @@ pub fn Session.answer(edit self, line: Str) -> List<Text> {
   // No spill is a surprise. Only a line's first move had its forecast shown, so no other spills.
   claim @has_not_spilled_since(before.choices.size + 1)
 
-  outcome = @race.outcome(@course.floor)
+  outcome = @position.race.outcome(@course.floor)
   match parse(line) {
     :quit => {
       @is_over = true
@@ -297,15 +291,16 @@ fn Session.room_after(self, outcome: Outcome) -> Room {
 
 // Plays the moves of one line, until the race ends or one of them is refused.
 fn Session.attempt(edit self, moves: [Move]) -> List<Text> {
-  proved require @can_be_asked() and @race.outcome(@course.floor) is none
+  proved require @can_be_asked() and @position.race.outcome(@course.floor) is none
   claim identical(@course, old @course) and @is_over == @has_won_the_last_room()
   claim @has_played_line(moves, old self) and @has_not_spilled_since((old @choices).size + 1)
   claim if @choices.size == (old @choices).size + 1 { @has_made(moves[0], old self) }
 
   var observations = List<Text>(), played = 0, reason: Text? = none
-  while played < moves.size and @race.outcome(@course.floor) is none {
+  while played < moves.size and @position.race.outcome(@course.floor) is none {
     invariant identical(@course, old @course) and @is_over == @has_won_the_last_room()
-    invariant @race.you.glass is :full(_) or @race.outcome(@course.floor) is not none
+    invariant @position.race.you.glass is :full(_)
+      or @position.race.outcome(@course.floor) is not none
     invariant 0 <= played <= moves.size and @has_played(moves[..played], old self)
     invariant @has_not_spilled_since((old @choices).size + 1)
     invariant if played == 1 { @has_made(moves[0], old self) }
@@ -329,12 +324,12 @@ fn Session.attempt(edit self, moves: [Move]) -> List<Text> {
 
 // Why that move isn't played. This is none if it is.
 fn Session.refusal(self, move: Move, is_forecast_shown: Bool) -> Text? {
-  if not @race.you.stride.allows(move) {
+  if not @position.race.you.stride.allows(move) {
     return if move == :faster { "You're already running." } else { "You're already still." }
   }
 
   // No spill is a surprise, so you can only spill by a move whose row you've been shown.
-  if not is_forecast_shown and @race.forecast(@course.floor, move).glass is :spilled {
+  if not is_forecast_shown and @position.race.forecast(@course.floor, move).glass is :spilled {
     return "Your next move, {move.key()} ({move.name}), would spill."
   }
 
@@ -343,20 +338,20 @@ fn Session.refusal(self, move: Move, is_forecast_shown: Bool) -> Text? {
 
 // Returns the observations of the move, of any refill, and of the finish if it ends the race.
 fn Session.make(edit self, move: Move) -> List<Text> {
-  proved require @can_be_asked() and @race.outcome(@course.floor) is none
+  proved require @can_be_asked() and @position.race.outcome(@course.floor) is none
   claim identical(@course, old @course) and @is_over == @has_won_the_last_room()
   claim @has_made(move, old self) and @goes_on_from(old self, move)
 
-  asked_at = @position()
+  asked_at = @position
   var lines = @play_turn(move)
   @choices.push(asked_at)
 
   // There's nothing to choose on the turn that you refill, so it passes without a question.
-  if @race.you.glass is :spilled and @race.outcome(@course.floor) is none {
+  if @position.race.you.glass is :spilled and @position.race.outcome(@course.floor) is none {
     lines.append(@play_turn(:hold))
   }
 
-  if @race.outcome(@course.floor) is some(outcome) {
+  if @position.race.outcome(@course.floor) is some(outcome) {
     lines.append(@observer.note_finish(@room, outcome))
     @is_over = outcome == :you_won and @room.next() is none
   }
@@ -366,21 +361,24 @@ fn Session.make(edit self, move: Move) -> List<Text> {
 
 // Returns the observation of the turn.
 fn Session.play_turn(edit self, your_move: Move) -> List<Text> {
-  proved require @race.outcome(@course.floor) is none  // A race stops when someone has finished.
-  claim @turns_played == old @turns_played + 1
+  // A race stops when someone has finished.
+  proved require @position.race.outcome(@course.floor) is none
+  claim @position.turns_played == old @position.turns_played + 1
 
   // His move comes from the race as it stood, and not from your move, and room N's looks N ahead.
-  spec his = rival.choose(old @course, old @race, Int(old @room) + 1, old @turns_played)
-  claim @race == (old @race).after(@course.floor, your_move, his)
+  spec his =
+    rival.choose(old @course, old @position.race, Int(old @room) + 1, old @position.turns_played)
+  claim @position.race == (old @position.race).after(@course.floor, your_move, his)
 
-  his_move = rival.choose(@course, @race, @room.foresight, @turns_played)
-  turn = Turn { number: @turns_played + 1, before: @race, your_move, his_move }
-  @race = @race.after(@course.floor, your_move, his_move)
-  @turns_played += 1
+  his_move = rival.choose(@course, @position.race, @room.foresight, @position.turns_played)
+  turn = Turn { number: @position.turn(), before: @position.race, your_move, his_move }
+  @position = Position {
+    race: turn.before.after(@course.floor, your_move, his_move),
+    turns_played: turn.number,
+  }
+
   @observer.note_turn(@room, @course.floor, turn)
 }
-
-fn Session.position(self) -> Position { Position { race: @race, turns_played: @turns_played } }
 
 fn Session.go_back(edit self, turn: Int?) -> List<Text> {
   claim @is_back_on(turn, old self)
@@ -392,27 +390,25 @@ fn Session.go_back(edit self, turn: Int?) -> List<Text> {
   at = @choices.find_where(choice => choice.turn() == turn)
     else return ["That isn't a turn on which you chose a move in this race.", @prompt()]
 
-  position = @choices[at]
+  @position = @choices[at]
   @aid.moves_taken_back += @choices.size - at
   @choices.truncate(at)
-  @race = position.race
-  @turns_played = position.turns_played
   var lines: List<Text> = [""]
-  lines.append(@observer.note_going_back(@room, position.turn()))
+  lines.append(@observer.note_going_back(@room, @position.turn()))
   lines + [""] + @screen()
 }
 
 fn Session.give_hint(edit self) -> List<Text> {
   // Advice says no more than is known. A race that goes on may yet be won after turn 15.
-  spec ended = (old @race).outcome((old @course).floor)
+  spec ended = (old @position.race).outcome((old @course).floor)
   claim result.any(line => line.starts_with("Too late")) == (ended is some(:he_won | :dead_heat))
   claim result.any(line => line.starts_with("No moves win by turn 15,"))
-    == (ended is none and not coach.can_win(@course, @room.foresight, @position(), 15))
+    == (ended is none and not coach.can_win(@course, @room.foresight, @position, 15))
 
-  outcome = @race.outcome(@course.floor)
+  outcome = @position.race.outcome(@course.floor)
   if outcome == :you_won { return ["You have already won."] }
   if outcome is not none { return ["Too late. {@last_chance()}"] }
-  if coach.hint(@course, @room.foresight, @position()) is some(hint) {
+  if coach.hint(@course, @room.foresight, @position) is some(hint) {
     @aid.hints += 1
     return ["Hint: {hint.move.key()} ({hint.move.name}) can win on turn {hint.winning_turn}."]
   }
@@ -427,15 +423,16 @@ fn Session.screen(self) -> List<Text> { @scene() + [@prompt()] }
 
 // Where the race stands, or how it ended.
 fn Session.scene(self) -> List<Text> {
-  if @race.outcome(@course.floor) is some(outcome) {
-    var lines = board.map_lines(@course.floor, @race) + [verdict(outcome, @turns_played)]
+  if @position.race.outcome(@course.floor) is some(outcome) {
+    var lines =
+      board.map_lines(@course.floor, @position.race) + [verdict(outcome, @position.turns_played)]
     lines.push(if outcome == :you_won { credit(@aid) } else { @last_chance() })
     return lines
   }
 
-  heading = "Room {@room.number()} of {Room.all.size}, {@room.title}, turn {@turns_played + 1}"
-  picture = board.room_lines(@course, @race, heading)
-  picture + [""] + board.choice_lines(@course, @race)
+  heading = "Room {@room.number()} of {Room.all.size}, {@room.title}, turn {@position.turn()}"
+  picture = board.room_lines(@course, @position.race, heading)
+  picture + [""] + board.choice_lines(@course, @position.race)
 }
 
 fn verdict(outcome: Outcome, turns: Int) -> Text {
@@ -459,9 +456,9 @@ fn Session.last_chance(self) -> Text {
 }
 
 fn Session.prompt(self) -> Text {
-  match @race.outcome(@course.floor) {
+  match @position.race.outcome(@course.floor) {
     none => {
-      keys = Move.all.filter(move => @race.you.stride.allows(move)).map(move => move.key())
+      keys = Move.all.filter(move => @position.race.you.stride.allows(move)).map(move => move.key())
       back = if @choices.is_empty() { "" } else { "back, " }
       "Your move? Type {keys.join(", ")}, or hint, {back}help, again or quit."
     }

@@ -46,9 +46,9 @@ test parse {
 
 test "a line that isn't a possible move costs no turn" {
   var session = Session.new(:breakfast_room)
-  before = session.race
+  before = session.position.race
   expect session.answer(each("", "s", "help", "dance")).last() == session.prompt()
-  expect session.race == before and session.turns_played == 0
+  expect session.position.race == before and session.position.turns_played == 0
 }
 
 test "a line that isn't understood is told so, in a race or after it, and a blank one isn't" {
@@ -69,7 +69,7 @@ test "a win leads to the next room" {
 test "a loss leads to the same room" {
   var session = Session.new(:palm_court)
   expect session.type_keys("h".repeat(30)).contains("try this room again")
-  expect session.race.outcome(session.course.floor) == :he_won
+  expect session.position.race.outcome(session.course.floor) == :he_won
   expect session.answer("").join("\n").contains("Palm Court, turn 1")
 }
 
@@ -119,20 +119,21 @@ test "what a verdict says is what happened, however close the finish" (
   var session = Session.new(:breakfast_room)
   course = Course.new(session.room.plan)
   _ = session.type_keys("frlfshhlr")  // A loss needs an earlier chance to point to.
-  session.turns_played = 0
-  session.race = Race { you: you.waiter(course), him: him.waiter(course) }
-  var history: List<Race> = [session.race]
-  while session.race.outcome(course.floor) is none {
-    move =
-      Move.all.min_by(move => course.distance(session.race.forecast(course.floor, move).stride))
+  race = Race { you: you.waiter(course), him: him.waiter(course) }
+  session.position = Position { race, turns_played: 0 }
+  var history: List<Race> = [session.position.race]
+  while session.position.race.outcome(course.floor) is none {
+    move = Move.all.min_by(
+      move => course.distance(session.position.race.forecast(course.floor, move).stride)
+    )
     _ = session.play_turn(move else panic("no moves"))
-    history.push(session.race)
+    history.push(session.position.race)
   }
 
   // It's taken at its word, so the water counts only if it speaks of a full glass.
   said: Text =
     session.screen().first_where(line => line.contains(" far table")) else panic("no verdict")
-  is_there = history.map(race => [race.you, race.him].map(waiter => {
+  is_there = history.map(past => [past.you, past.him].map(waiter => {
     waiter.stride.square == course.floor.far_table
       and (waiter.glass is :full(_) or not said.contains("full glass"))
   }))
@@ -168,7 +169,8 @@ test "again starts the room afresh" {
   var session = Session.new(:grill_room)
   _ = session.type_keys("lf")
   _ = session.answer("again")
-  expect session.race == Race.new(session.course.floor) and session.turns_played == 0
+  expect session.position.race == Race.new(session.course.floor)
+    and session.position.turns_played == 0
 }
 
 test "winning the last room ends the session" {
@@ -185,25 +187,25 @@ test "what a move's row says is what happens" (room: Room, moves: List<Move>) {
     label = "{move.key()}  {move.name}"
     row = "{shown.first_where(line => line.starts_with(label)) else continue}"
     water = (row.cut('=').1 else panic("no sum")).words().first() else panic("no total")
-    turns_before = session.turns_played
+    turns_before = session.position.turns_played
     seen = read_screen(shown)
-    expect seen.race == session.race
+    expect seen.race == session.position.race
     promised = read_row(shown, move, seen.race.you.stride.square) else panic("the row has gone")
     his_water = read_his_water(shown).values()
 
     shown = session.answer(move.key())
-    if session.race.outcome(session.course.floor) is not none { return }
+    if session.position.race.outcome(session.course.floor) is not none { return }
     next = read_screen(shown)
     expect next.race.you.stride.square == promised.square
     if row.contains("SPILL") {
       expect water.to_int() is some(level) and level.abs() > 3
-      expect session.turns_played == turns_before + 2
+      expect session.position.turns_played == turns_before + 2
 
       // The refill has passed by now, and made no ripple.
       expect next.your_turns_to_go == promised.turns_to_go - 1 and next.race.you.sent == 0
     } else {
       expect shown.first_where(line => line.contains("] forward"))?.ends_with(" {water}") == true
-      expect session.turns_played == turns_before + 1
+      expect session.position.turns_played == turns_before + 1
       expect next.your_turns_to_go == promised.turns_to_go and next.race.you.sent == promised.own
       if his_water.is_empty() {
         expect next.race.him.stride == seen.race.him.stride
@@ -249,7 +251,7 @@ test "any answer fits 80 columns, ends in a question, and says too late only aft
     answer = session.answer(line)
     expect answer.all(printed => printed.size <= 80)
     if answer.join(" ").lower_ascii().contains("too late") {
-      expect session.race.outcome(session.course.floor) is not none
+      expect session.position.race.outcome(session.course.floor) is not none
     }
 
     if session.is_over { return }
@@ -336,16 +338,16 @@ test "going back gives him back his patience" {
   var session = Session.new(:unlisted_room), races = List<Race>()
   _ = session.type_keys("lhhh")
   for _ in 0..27 {
-    expect session.race.him.stride.square == session.course.floor.his_door
+    expect session.position.race.him.stride.square == session.course.floor.his_door
     _ = session.type_keys("h")
-    races.push(session.race)
+    races.push(session.position.race)
   }
 
-  expect session.position().turn() == 32 and session.race.him.stride.pace == 1
+  expect session.position.turn() == 32 and session.position.race.him.stride.pace == 1
   _ = session.answer("back 5")
   for race in races {
     _ = session.type_keys("h")
-    expect session.race == race
+    expect session.position.race == race
   }
 }
 
@@ -362,9 +364,9 @@ test "after going back, the game is as if you had never made the moves that you 
   for step in steps {
     match step {
       :move(move) => {
-        turn = session.turns_played + 1
+        turn = session.position.turns_played + 1
         _ = session.answer(move.key())
-        if session.turns_played >= turn { standing.push((turn, move)) }
+        if session.position.turns_played >= turn { standing.push((turn, move)) }
       }
       :back => {
         _ = session.answer("back")
@@ -381,7 +383,7 @@ test "after going back, the game is as if you had never made the moves that you 
 
   var fresh = Session.new(room)
   for (_, move) in standing { _ = fresh.answer(move.key()) }
-  expect session.position() == fresh.position() and session.choices == fresh.choices
+  expect session.position == fresh.position and session.choices == fresh.choices
 }
 
 test "the observer refers you to a turn that stands, and not to one that you took back" {
@@ -451,7 +453,7 @@ test "whatever you take back, a spill refers to the same dead stop as if you had
   var session = greeted(room), fresh = greeted(room)
   var standing = List<Text>(), expected = List<Text>()
   for rethink in rethinks {
-    turn = session.position().turn()
+    turn = session.position.turn()
     for move in [rethink.kept] + rethink.tried { _ = session.answer(move.key()) }
     if session.is_over { return }
     _ = session.answer("back {turn}")
@@ -459,7 +461,7 @@ test "whatever you take back, a spill refers to the same dead stop as if you had
     standing.append(session.answer(rethink.kept.key()))
     expected.append(fresh.answer(rethink.kept.key()))
     expect references_in(standing) == references_in(expected)
-    if session.race.outcome(session.course.floor) is not none { return }
+    if session.position.race.outcome(session.course.floor) is not none { return }
   }
 }
 
@@ -559,7 +561,7 @@ test "a tie goes to the first of h, f, l, r, s, and a hint can mend a spill on a
 test "following hints wins every room, on the turn that each of them names" {
   set_time_limit(120s)
   var session = Session.new(each(Room.all)), keys = "", turns_named = Set<Text>(), answer = ""
-  while session.race.outcome(session.course.floor) is none {
+  while session.position.race.outcome(session.course.floor) is none {
     ["Hint:", key, _, "can", "win", "on", "turn", turn] =
       session.ask_for_hint().words().list() else panic("not a hint")
     keys.add(key)
@@ -704,7 +706,7 @@ fn shows_a_spill(screen: [Text], move: Move) -> Bool {
 fn Session.answer_by_letters(edit self, moves: [Move]) -> Text {
   var observations = "", screen = "", reason = "", played = 0
   for move in moves {
-    if @race.outcome(@course.floor) is not none { break }
+    if @position.race.outcome(@course.floor) is not none { break }
     if played > 0 and shows_a_spill(@screen(), move) {
       reason = "Your next move, {move.key()} ({move.name}), would spill.\n"
       break
@@ -757,7 +759,7 @@ test "whatever line is typed, you spill only as the screen before it said" (
     said = answer.join(" ")
     spills = said.count("Subject A spilled.") + said.count("Subject A's water over the rim.")
     expect spills == if shows_a_spill(screen, moves[0]) { 1 } else { 0 }
-    if session.race.outcome(session.course.floor) is not none { return }
+    if session.position.race.outcome(session.course.floor) is not none { return }
     if said.contains("Observation") { screen = answer }
   }
 }

@@ -2,29 +2,6 @@
 // moves that he really makes, and knows nothing of distances. None of it runs.
 part of coach
 
-// The race isn't over, and you're on the carpet.
-pub spec fn Position.is_in_play(self, course: Course) -> Bool {
-  @race.outcome(course.floor) is none and course.floor.is_open(@race.you.stride.square)
-}
-
-// The position a turn later. The limit only keeps the count inside an Int.
-pub spec fn Position.after(self, course: Course, foresight: Foresight, move: Move) -> Position {
-  if @race.outcome(course.floor) is not none or @turns_played == Int.max_value() { return self }
-  his = rival.choose(course, @race, foresight, @turns_played)
-  Position { race: @race.after(course.floor, move, his), turns_played: @turns_played + 1 }
-}
-
-// Where you're next asked, or where the race ends. A refill passes without a question.
-pub spec fn Position.after_choosing(
-  self,
-  course: Course,
-  foresight: Foresight,
-  move: Move,
-) -> Position {
-  next = @after(course, foresight, move)
-  if next.race.you.glass is :spilled { next.after(course, foresight, :hold) } else { next }
-}
-
 // You've won, or some moves of yours would win, on or before that turn.
 pub spec fn can_win(
   course: Course,
