@@ -7,7 +7,8 @@ import ./position { Position }
 import ./rival { Foresight }
 import ./walking { Move }
 
-// Advice is only about wins on or before this turn.
+// Advice is only about wins on or before this turn. The claims spell out the README's 15 again, so
+// that a slip here can't change them as well.
 pub const last_turn = 15
 
 pub data Hint { move: Move, winning_turn: Int }

@@ -39,7 +39,8 @@ pub spec fn Position.after_choosing(
 }
 
 // The race is sure to end by its limit. After 30 turns he walks in, and at worst he starts with a
-// refill and spills at every move.
+// refill and spills at every move. These are the README's numbers, and not `rival.patience`, so
+// that a slip in that constant can't change the claims as well.
 pub spec fn Position.will_end_in_time(self, course: Course) -> Bool {
   limit = 31 + 2 * course.farthest()
   @turns_played <= limit

@@ -8,6 +8,7 @@ import ./walking { Move }
 
 // Once this many turns have been played, he makes only moves that bring him nearer. Otherwise a
 // player who kept threatening a spill might hold him in one place for ever.
+// The claims spell out the README's 30 again, so that a slip here can't change them as well.
 pub const patience = 30
 
 // How many turns he looks ahead.

@@ -399,7 +399,8 @@ fn Session.go_back(edit self, turn: Int?) -> List<Text> {
 }
 
 fn Session.give_hint(edit self) -> List<Text> {
-  // Advice says no more than is known. A race that goes on may yet be won after turn 15.
+  // Advice says no more than is known. A race that goes on may yet be won after turn 15. That's
+  // the README's number, and not `coach.last_turn`, so that a slip there can't change this as well.
   spec ended = (old @position.race).outcome((old @course).floor)
   claim result.any(line => line.starts_with("Too late")) == (ended is some(:he_won | :dead_heat))
   claim result.any(line => line.starts_with("No moves win by turn 15,"))
