@@ -1,6 +1,7 @@
 // One sitting at the terminal: it takes the player's lines, and returns the lines to print.
 import ./board
 import ./coach
+import ./command { parse }
 import ./course { Course }
 import ./observer { Observer, Turn }
 import ./position { Position }
@@ -35,49 +36,6 @@ const rules = """
   further than turn 15. If no moves win by then, you're told your last chance to
   win by turn 15. A later win still counts, and any win lists your help.
   """
-
-type Command =
-  | moves(List<Move>)  // one or more
-  | back
-  | back_to(Int?)  // none if what follows the word isn't a number
-  | hint
-  | blank
-  | again
-  | help
-  | quit
-  | unknown
-
-fn parse(line: Str) -> Command {
-  word = line.trim().lower_ascii()
-  if word.is_empty() { return :blank }
-  if Move.from_name(word) is some(move) { return :moves([move]) }
-  if parse_keys(word) is some(moves) { return :moves(moves) }
-
-  if word.strip_prefix("back") is some(rest) and rest != rest.trim_start() {
-    return :back_to(rest.trim_start().parse_digits(10))
-  }
-
-  match word {
-    "back" => :back
-    "hint" => :hint
-    "again" => :again
-    "help" | "?" => :help
-    "quit" | "q" => :quit
-    else => :unknown
-  }
-}
-
-// This is none if there's anything but the letters of moves, and spaces.
-fn parse_keys(keys: Str) -> List<Move>? {
-  var moves = List<Move>()
-  for key in keys.bytes {
-    if key != ' ' {
-      moves.push(try Move.all.first_where(move => move.key()[0] == key))
-    }
-  }
-
-  moves
-}
 
 // The help that you've had in one room, however often you've run it.
 data Aid { hints: Int = 0, moves_taken_back: Int = 0 }
