@@ -1,9 +1,10 @@
 // The numbered observations. They report what happened, and have no effect on the race.
 import unicode/wrapping
 import ./floor { Floor }
-import ./race { Outcome, Race, Waiter }
+import ./race { Outcome, Waiter }
 import ./remarks
 import ./rooms { Room }
+import ./trial { Turn }
 import ./walking { Move }
 import ./water { Ripple }
 
@@ -22,9 +23,6 @@ pub type Observer {
 }
 
 pub fn Observer.new() -> Observer { Observer {} }
-
-// One turn, as it was chosen.
-pub data Turn { number: Int, before: Race, your_move: Move, his_move: Move }
 
 table Deed     | words: Str {
   refilled     | "refilled"

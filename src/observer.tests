@@ -1,4 +1,5 @@
 import ./course { all_strides }
+import ./race { Race }
 
 const plan = """
   A........#

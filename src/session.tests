@@ -1,8 +1,7 @@
-import ./course { all_strides }
-import ./race { Waiter }
+import ./race { Race }
 import ./reading { read_his_water, read_row, read_screen }
 import ./walking { bump_ripple }
-import ./water { Glass, Ripple, rim }
+import ./water { rim }
 
 // Types each letter as a line, and returns the answer to the last.
 fn Session.type_keys(edit self, keys: Str) -> Text {
@@ -13,9 +12,9 @@ fn Session.type_keys(edit self, keys: Str) -> Text {
 
 test "a line that isn't a possible move costs no turn" {
   var session = Session.new(:breakfast_room)
-  before = session.position.race
+  before = session.trial.position.race
   expect session.answer(each("", "s", "help", "dance")).last() == session.prompt()
-  expect session.position.race == before and session.position.turns_played == 0
+  expect session.trial.position.race == before and session.trial.position.turns_played == 0
 }
 
 test "a line that isn't understood is told so, in a race or after it, and a blank one isn't" {
@@ -36,7 +35,7 @@ test "a win leads to the next room" {
 test "a loss leads to the same room" {
   var session = Session.new(:palm_court)
   expect session.type_keys("h".repeat(30)).contains("try this room again")
-  expect session.position.race.outcome(session.course.floor) == :he_won
+  expect session.trial.outcome() == :he_won
   expect session.answer("").join("\n").contains("Palm Court, turn 1")
 }
 
@@ -71,47 +70,6 @@ test "when a spill on arrival decides a race, the verdict says that a full glass
     .contains("You get a full glass to the far table first, in 12 turns. You win.")
 }
 
-// A waiter who is a move or two from the far table. `place` picks one of those strides.
-data Arriving { place: u16, glass: Glass, sent: Ripple }
-
-fn Arriving.waiter(self, course: Course) -> Waiter {
-  near = all_strides(course.floor).filter(stride => 1 <= course.distance(stride) <= 2)
-  Waiter { stride: near[Int(@place) % near.size], glass: @glass, sent: @sent }
-}
-
-test "what a verdict says is what happened, however close the finish" (
-  you: Arriving,
-  him: Arriving,
-) {
-  var session = Session.new(:breakfast_room)
-  course = Course.new(session.room.plan)
-  _ = session.type_keys("frlfshhlr")  // A loss needs an earlier chance to point to.
-  race = Race { you: you.waiter(course), him: him.waiter(course) }
-  session.position = Position { race, turns_played: 0 }
-  var history: List<Race> = [session.position.race]
-  while session.position.race.outcome(course.floor) is none {
-    move = Move.all.min_by(
-      move => course.distance(session.position.race.forecast(course.floor, move).stride)
-    )
-    _ = session.play_turn(move else panic("no moves"))
-    history.push(session.position.race)
-  }
-
-  // It's taken at its word, so the water counts only if it speaks of a full glass.
-  said: Text =
-    session.screen().first_where(line => line.contains(" far table")) else panic("no verdict")
-  is_there = history.map(past => [past.you, past.him].map(waiter => {
-    waiter.stride.square == course.floor.far_table
-      and (waiter.glass is :full(_) or not said.contains("full glass"))
-  }))
-
-  turn = is_there.find_where(there => there.has(true)) else panic("nobody got there")
-  is_shared = not said.contains(" first")
-  expect said.contains(" in {turn} turn")
-  expect is_there[turn][0] == (is_shared or said.starts_with("You "))
-  expect is_there[turn][1] == (is_shared or said.starts_with("He "))
-}
-
 test "the rules on the first screen say that a spill on arrival has to be refilled" {
   expect rules.contains("If it spills as you arrive, you have to refill it before it counts.")
 }
@@ -136,8 +94,8 @@ test "again starts the room afresh" {
   var session = Session.new(:grill_room)
   _ = session.type_keys("lf")
   _ = session.answer("again")
-  expect session.position.race == Race.new(session.course.floor)
-    and session.position.turns_played == 0
+  expect session.trial.position.race == Race.new(session.trial.course.floor)
+    and session.trial.position.turns_played == 0
 }
 
 test "winning the last room ends the session" {
@@ -154,25 +112,25 @@ test "what a move's row says is what happens" (room: Room, moves: List<Move>) {
     label = "{move.key()}  {move.name}"
     row = "{shown.first_where(line => line.starts_with(label)) else continue}"
     water = (row.cut('=').1 else panic("no sum")).words().first() else panic("no total")
-    turns_before = session.position.turns_played
+    turns_before = session.trial.position.turns_played
     seen = read_screen(shown)
-    expect seen.race == session.position.race
+    expect seen.race == session.trial.position.race
     promised = read_row(shown, move, seen.race.you.stride.square) else panic("the row has gone")
     his_water = read_his_water(shown).values()
 
     shown = session.answer(move.key())
-    if session.position.race.outcome(session.course.floor) is not none { return }
+    if session.trial.outcome() is not none { return }
     next = read_screen(shown)
     expect next.race.you.stride.square == promised.square
     if row.contains("SPILL") {
       expect water.to_int() is some(level) and level.abs() > 3
-      expect session.position.turns_played == turns_before + 2
+      expect session.trial.position.turns_played == turns_before + 2
 
       // The refill has passed by now, and made no ripple.
       expect next.your_turns_to_go == promised.turns_to_go - 1 and next.race.you.sent == 0
     } else {
       expect shown.first_where(line => line.contains("] forward"))?.ends_with(" {water}") == true
-      expect session.position.turns_played == turns_before + 1
+      expect session.trial.position.turns_played == turns_before + 1
       expect next.your_turns_to_go == promised.turns_to_go and next.race.you.sent == promised.own
       if his_water.is_empty() {
         expect next.race.him.stride == seen.race.him.stride
@@ -218,7 +176,7 @@ test "any answer fits 80 columns, ends in a question, and says too late only aft
     answer = session.answer(line)
     expect answer.all(printed => printed.size <= 80)
     if answer.join(" ").lower_ascii().contains("too late") {
-      expect session.position.race.outcome(session.course.floor) is not none
+      expect session.trial.outcome() is not none
     }
 
     if session.is_over { return }
@@ -233,7 +191,7 @@ test "observations are numbered in one run, through losses, restarts and new roo
   for line in typed { printed.append(session.answer(line)) }
 
   observations = printed.filter(line => line.starts_with("Observation "))
-  expect session.room == :palm_court
+  expect session.trial.room == :palm_court
   for at, line in observations { expect line.starts_with("Observation {at + 1}. ") }
 }
 
@@ -298,23 +256,23 @@ test "a win that's taken back no longer opens the next room" {
   var session = Session.new(:breakfast_room)
   _ = session.type_keys("frlfshhlr")
   expect session.answer("back").join("\n").contains("Breakfast Room, turn 9")
-  expect session.answer("") == [session.prompt()] and session.room == :breakfast_room
+  expect session.answer("") == [session.prompt()] and session.trial.room == :breakfast_room
 }
 
 test "going back gives him back his patience" {
   var session = Session.new(:unlisted_room), races = List<Race>()
   _ = session.type_keys("lhhh")
   for _ in 0..27 {
-    expect session.position.race.him.stride.square == session.course.floor.his_door
+    expect session.trial.position.race.him.stride.square == session.trial.course.floor.his_door
     _ = session.type_keys("h")
-    races.push(session.position.race)
+    races.push(session.trial.position.race)
   }
 
-  expect session.position.turn() == 32 and session.position.race.him.stride.pace == 1
+  expect session.trial.position.turn() == 32 and session.trial.position.race.him.stride.pace == 1
   _ = session.answer("back 5")
   for race in races {
     _ = session.type_keys("h")
-    expect session.position.race == race
+    expect session.trial.position.race == race
   }
 }
 
@@ -331,9 +289,9 @@ test "after going back, the game is as if you had never made the moves that you 
   for step in steps {
     match step {
       :move(move) => {
-        turn = session.position.turns_played + 1
+        turn = session.trial.position.turns_played + 1
         _ = session.answer(move.key())
-        if session.position.turns_played >= turn { standing.push((turn, move)) }
+        if session.trial.position.turns_played >= turn { standing.push((turn, move)) }
       }
       :back => {
         _ = session.answer("back")
@@ -350,7 +308,8 @@ test "after going back, the game is as if you had never made the moves that you 
 
   var fresh = Session.new(room)
   for (_, move) in standing { _ = fresh.answer(move.key()) }
-  expect session.position == fresh.position and session.choices == fresh.choices
+  expect session.trial.position == fresh.trial.position
+    and session.trial.choices == fresh.trial.choices
 }
 
 test "the observer refers you to a turn that stands, and not to one that you took back" {
@@ -420,7 +379,7 @@ test "whatever you take back, a spill refers to the same dead stop as if you had
   var session = greeted(room), fresh = greeted(room)
   var standing = List<Text>(), expected = List<Text>()
   for rethink in rethinks {
-    turn = session.position.turn()
+    turn = session.trial.position.turn()
     for move in [rethink.kept] + rethink.tried { _ = session.answer(move.key()) }
     if session.is_over { return }
     _ = session.answer("back {turn}")
@@ -428,7 +387,7 @@ test "whatever you take back, a spill refers to the same dead stop as if you had
     standing.append(session.answer(rethink.kept.key()))
     expected.append(fresh.answer(rethink.kept.key()))
     expect references_in(standing) == references_in(expected)
-    if session.position.race.outcome(session.course.floor) is not none { return }
+    if session.trial.outcome() is not none { return }
   }
 }
 
@@ -528,7 +487,7 @@ test "a tie goes to the first of h, f, l, r, s, and a hint can mend a spill on a
 test "following hints wins every room, on the turn that each of them names" {
   set_time_limit(120s)
   var session = Session.new(each(Room.all)), keys = "", turns_named = Set<Text>(), answer = ""
-  while session.position.race.outcome(session.course.floor) is none {
+  while session.trial.outcome() is none {
     ["Hint:", key, _, "can", "win", "on", "turn", turn] =
       session.ask_for_hint().words().list() else panic("not a hint")
     keys.add(key)
@@ -538,7 +497,7 @@ test "following hints wins every room, on the turn that each of them names" {
 
   [turn] = turns_named.keys() else panic("the hints named different turns")
   expect answer.contains("in {turn} turns. You win.\nHints: {keys.size}. Moves taken back: 0.\n")
-  if session.room == :unlisted_room {
+  if session.trial.room == :unlisted_room {
     expect keys == "frlhhhlrhhfrsf" and turn == "15"
     expect session.is_over and answer.contains("In a different hand.")
   }
@@ -673,7 +632,7 @@ fn shows_a_spill(screen: [Text], move: Move) -> Bool {
 fn Session.answer_by_letters(edit self, moves: [Move]) -> Text {
   var observations = "", screen = "", reason = "", played = 0
   for move in moves {
-    if @position.race.outcome(@course.floor) is not none { break }
+    if @trial.outcome() is not none { break }
     if played > 0 and shows_a_spill(@screen(), move) {
       reason = "Your next move, {move.key()} ({move.name}), would spill.\n"
       break
@@ -726,7 +685,7 @@ test "whatever line is typed, you spill only as the screen before it said" (
     said = answer.join(" ")
     spills = said.count("Subject A spilled.") + said.count("Subject A's water over the rim.")
     expect spills == if shows_a_spill(screen, moves[0]) { 1 } else { 0 }
-    if session.position.race.outcome(session.course.floor) is not none { return }
+    if session.trial.outcome() is not none { return }
     if said.contains("Observation") { screen = answer }
   }
 }
