@@ -1,7 +1,6 @@
 import ./race { Race }
 import ./reading { read_his_water, read_row, read_screen }
-import ./walking { bump_ripple }
-import ./water { rim }
+import ./walking { Move }
 
 // Types each letter as a line, and returns the answer to the last.
 fn Session.type_keys(edit self, keys: Str) -> Text {
@@ -70,24 +69,12 @@ test "when a spill on arrival decides a race, the verdict says that a full glass
     .contains("You get a full glass to the far table first, in 12 turns. You win.")
 }
 
-test "the rules on the first screen say that a spill on arrival has to be refilled" {
-  expect rules.contains("If it spills as you arrive, you have to refill it before it counts.")
-}
-
 test "a change of pace that can't be made is refused with its reason, and isn't offered" {
   var session = Session.new(:breakfast_room)
   expect session.type_keys("s")
     == "You're already still.\nYour move? Type h, f, l, r, or hint, help, again or quit."
   expect session.type_keys("frlff")
     == "You're already running.\nYour move? Type h, l, r, s, or hint, back, help, again or quit."
-}
-
-test "the rules on the first screen give the numbers that the game uses" {
-  move = each(Move.all)
-  sign = if move.ripple > 0 { "+" } else { "" }
-  expect rules.contains("{move.key()} {move.name} {sign}{move.ripple}")
-  expect rules.contains("the ripple is +{bump_ripple} instead")
-  expect rules.contains("Past +{rim} or -{rim} the glass spills")
 }
 
 test "again starts the room afresh" {
@@ -417,10 +404,6 @@ test "the last chance is in the race as it now stands" {
   expect session.answer("help").has(last_chance_was(2))
 }
 
-test "the rules on the first screen explain the new words, and give the limit on advice" {
-  expect rules.contains(each("Type back ", " back 5 ", "Type hint ", "by turn {coach.last_turn}."))
-}
-
 // Returns the advice, which is followed by the prompt and leaves the race and the observer alone.
 fn Session.ask_for_hint(edit self) -> Text {
   before = copy self
@@ -529,12 +512,6 @@ test "the counts last through a loss and a win in the same room, and the next ro
 
   _ = session.answer("")
   expect session.type_keys("frlfsfshlrl").contains("You win.\nUnaided.\n")
-}
-
-test "the rules on the first screen explain a line of moves, and where it stops" {
-  expect rules.replace("\n", " ").contains(
-    each("several moves on one line", "verdict, an impossible move", "its first that would spill")
-  )
 }
 
 fn Session.type_line(edit self, line: Str) -> Text { @answer(line).join("\n") }

@@ -1,7 +1,7 @@
 import ./course { all_strides }
 import ./race { Waiter }
-import ./session
 import ./water { Glass, Ripple }
+import ./wording
 
 // A waiter who is a move or two from the far table. `place` picks one of those strides.
 data Arriving { place: u16, glass: Glass, sent: Ripple }
@@ -28,7 +28,7 @@ test "what a verdict says is what happened, however close the finish" (
   }
 
   // It's taken at its word, so the water counts only if it speaks of a full glass.
-  said = session.verdict(trial) else panic("no verdict")
+  said = wording.verdict(trial) else panic("no verdict")
   expect said.contains(" far table")
   is_there = history.map(past => [past.you, past.him].map(waiter => {
     waiter.stride.square == course.floor.far_table
