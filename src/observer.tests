@@ -1,5 +1,4 @@
 import ./course { all_strides }
-import ./race { Race }
 
 const plan = """
   A........#
