@@ -1,4 +1,5 @@
 import ./course { all_strides }
+import ./racing { Placed, race_after, race_among }
 import ./reading { read_his_water, read_map, read_row, read_screen }
 import ./rooms { Room }
 import ./water { Tilt }
@@ -9,15 +10,9 @@ const plan = """
   B......
   """
 
-fn played(course: Course, turns: [(Move, Move)]) -> Race {
-  var race = Race.new(course.floor)
-  for (yours, his) in turns { race = race.after(course.floor, yours, his) }
-  race
-}
-
 test "the room is drawn with both glasses, and both ripples that are on their way" {
   course = Course.new(plan)
-  race = played(course, [(:faster, :left), (:faster, :faster)])
+  race = race_after(course.floor, [(:faster, :left), (:faster, :faster)])
   expect room_lines(course, race, "Turn 3").join("\n") == """
     +---------------------+  Turn 3
     | .  .  .  A> . [o] . |  You (A) running east, 4 turns to go
@@ -32,7 +27,7 @@ test "the room is drawn with both glasses, and both ripples that are on their wa
 
 test "each move that can be made is shown with its sum" {
   course = Course.new(plan)
-  race = played(course, [(:faster, :left), (:faster, :faster)])
+  race = race_after(course.floor, [(:faster, :left), (:faster, :faster)])
   expect choice_lines(course, race).join("\n") == """
        move    takes you          swing  his  own   water     to go
     h  hold    1 east, bump          +1   -2   +3 = +2            4
@@ -45,12 +40,13 @@ test "each move that can be made is shown with its sum" {
 
 test "waiters who share a square are both drawn" {
   course = Course.new("AB.*")
-  expect map_lines(course.floor, played(course, [(:faster, :hold)]))[1] == "| . A&B . [*]|"
+  expect map_lines(course.floor, race_after(course.floor, [(:faster, :hold)]))[1]
+    == "| . A&B . [*]|"
 }
 
 test "a waiter who is refilling is shown so, with the ripple that will land in his fresh glass" {
   course = Course.new(plan)
-  race = played(course, [(:faster, :left), (:faster, :faster), (:right, :left)])
+  race = race_after(course.floor, [(:faster, :left), (:faster, :faster), (:right, :left)])
   expect (room_lines(course, race, "Turn 4") + choice_lines(course, race)).join("\n") == """
     +---------------------+  Turn 4
     | .  .  .  .  . [o] . |  You (A) running south, 3 turns to go
@@ -69,22 +65,6 @@ test "a waiter who is refilling is shown so, with the ripple that will land in h
     """
 }
 
-// A waiter anywhere in a room. `place` picks one of its strides.
-data Placed { place: u16, glass: Glass, sent: Ripple }
-
-fn placed(course: Course, you: Placed, him: Placed) -> Race {
-  strides = all_strides(course.floor)
-  waiters = [you, him].map(waiter => {
-    Waiter {
-      stride: strides[Int(waiter.place) % strides.size],
-      glass: waiter.glass,
-      sent: waiter.sent,
-    }
-  })
-
-  Race { you: waiters[0], him: waiters[1] }
-}
-
 fn expect_reads_back(course: Course, race: Race) {
   lines = room_lines(course, race, "Turn 1")
   screen = read_screen(lines)
@@ -96,7 +76,7 @@ fn expect_reads_back(course: Course, race: Race) {
 
 test "the whole position can be read back from the screen" (room: Room, you: Placed, him: Placed) {
   course = Course.new(room.plan)
-  expect_reads_back(course, placed(course, you, him))
+  expect_reads_back(course, race_among(all_strides(course.floor), you, him))
 }
 
 test "every glass is shown with every ripple that could be on its way to it" {
@@ -150,7 +130,7 @@ test "all that a row says comes true, whichever move he makes" (
   him: Placed,
 ) {
   course = Course.new(room.plan)
-  race = placed(course, Placed { place, glass: :full(tilt), sent }, him)
+  race = race_among(all_strides(course.floor), Placed { place, glass: :full(tilt), sent }, him)
   lines = choice_lines(course, race)
   for yours in Move.all {
     shown = read_row(lines, yours, race.you.stride.square)
@@ -179,7 +159,7 @@ test "what's said of his water comes true, whichever move you make" (
   him: Placed,
 ) {
   course = Course.new(room.plan)
-  race = placed(course, Placed { place, glass: :full(tilt), sent }, him)
+  race = race_among(all_strides(course.floor), Placed { place, glass: :full(tilt), sent }, him)
   shown = read_his_water(choice_lines(course, race))
   for his in Move.all {
     expect shown.has(his) == (him.glass is :full(_) and is_possible(race.him, his))

@@ -1,22 +1,9 @@
 import ./race { Race }
+import ./racing { against_him, hinted_win, play_keys, winning_line }
 import ./rooms { Room }
 
-fn played(course: Course, room: Room, position: Position, move: Move) -> Position {
-  his = rival.choose(course, position.race, room.foresight, position.turns_played)
-  race = position.race.after(course.floor, move, his)
-  Position { race, turns_played: position.turns_played + 1 }
-}
-
-// Plays moves that are given by their letters, and the refills that they cause.
 fn after_keys(course: Course, room: Room, keys: Str) -> Position {
-  var position = Position.start(course.floor)
-  for key in keys.bytes {
-    move: Move = Move.all.first_where(move => move.name[0] == key) else panic("not a move")
-    position = played(course, room, position, move)
-    if position.race.you.glass is :spilled { position = played(course, room, position, :hold) }
-  }
-
-  position
+  play_keys(course, room, keys).last() else panic("a history has its start")
 }
 
 // Plays all five moves on every turn up to 15, and knows nothing of distances.
@@ -24,7 +11,7 @@ fn plain_hint(course: Course, room: Room, start: Position) -> Hint? {
   // Each race that can be reached, with the first of the opening moves that lead to it.
   var reached = Map<Race, Move>()
   for move in [Move.hold, :faster, :left, :right, :slower] {
-    _ = reached.get_or_insert(played(course, room, start, move).race, move)
+    _ = reached.get_or_insert(against_him(course, room, start, move).race, move)
   }
 
   for turn in start.turns_played + 1..16 {
@@ -59,13 +46,9 @@ test hint_after {
 }
 
 // A win, less its last three moves.
-table nearly_won(room: Room) -> Str {
-  :breakfast_room => "frlfsh"
-  :palm_court     => "frlfsfsh"
-  :grill_room     => "lfrfrflf"
-  :banquet_hall   => "frlhhfrsf"
-  :winter_garden  => "flhrhlrhf"
-  :unlisted_room  => "frlhhhlrhhf"
+fn nearly_won(room: Room) -> Text {
+  keys: Text = if room == :unlisted_room { hinted_win } else { winning_line(room) }
+  keys[..keys.size - 3]
 }
 
 test "a hint is what a plain search finds, whether the win comes just in time or just too late" {
@@ -91,6 +74,6 @@ test "a hint is what a plain search finds, wherever you have strayed" (
   course = Course.new(room.plan)
   keys = nearly_won(room)
   var position = after_keys(course, room, keys[..keys.size - Int(good_moves) % 3])
-  if strayed is some(move) { position = played(course, room, position, move) }
+  if strayed is some(move) { position = against_him(course, room, position, move) }
   expect hint(course, room.foresight, position) == plain_hint(course, room, position)
 }

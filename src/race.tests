@@ -1,25 +1,21 @@
+import ./racing { race_after }
+
 const corridor = """
   A......*
   B.......
   """
 
-fn played(plan: Str, turns: [(Move, Move)]) -> Race {
-  floor = Floor.new(plan)
-  var race = Race.new(floor)
-  for (yours, his) in turns { race = race.after(floor, yours, his) }
-  race
-}
-
 fn glasses(race: Race) -> (Glass, Glass) { (race.you.glass, race.him.glass) }
 
 test "your ripple appears in his glass one turn later" {
-  expect glasses(played(corridor, [(:faster, :hold)])) == (:full(-2), :full(0))
-  expect glasses(played(corridor, [(:faster, :hold), (:hold, :hold)])) == (:full(2), :full(-2))
+  floor = Floor.new(corridor)
+  expect glasses(race_after(floor, [(:faster, :hold)])) == (:full(-2), :full(0))
+  expect glasses(race_after(floor, [(:faster, :hold), (:hold, :hold)])) == (:full(2), :full(-2))
 }
 
 test "a well-timed lurch calms your water and pushes his over the rim" {
-  start = Race.new(Floor.new(corridor))
   floor = Floor.new(corridor)
+  start = Race.new(floor)
   rocking = Race {
     you: Waiter { ..start.you, glass: :full(-2) },
     him: Waiter { ..start.him, glass: :full(-2) },
@@ -31,31 +27,32 @@ test "a well-timed lurch calms your water and pushes his over the rim" {
 }
 
 test "a waiter who spills stands for one turn, and then goes on at the same pace" {
+  floor = Floor.new(corridor)
   opening: List<(Move, Move)> = [(:faster, :hold), (:hold, :hold), (:faster, :hold)]
-  spilled = played(corridor, opening).you
+  spilled = race_after(floor, opening).you
   expect spilled.glass == :spilled and spilled.stride.square.x == 4
 
-  refilled = played(corridor, opening + [(:left, :hold)]).you
+  refilled = race_after(floor, opening + [(:left, :hold)]).you
   expect refilled == Waiter { stride: spilled.stride, glass: :full(0), sent: 0 }
-  expect played(corridor, opening + [(:left, :hold), (:hold, :hold)]).you.stride.square.x == 6
+  expect race_after(floor, opening + [(:left, :hold), (:hold, :hold)]).you.stride.square.x == 6
 }
 
 test "waiters pass through each other" {
-  plan = "AB..*"
-  expect played(plan, [(:faster, :hold)]).you.stride.square == Floor.new(plan).his_door
-  expect played(plan, [(:faster, :hold), (:hold, :hold)]).you.stride.square.x == 2
+  floor = Floor.new("AB..*")
+  expect race_after(floor, [(:faster, :hold)]).you.stride.square == floor.his_door
+  expect race_after(floor, [(:faster, :hold), (:hold, :hold)]).you.stride.square.x == 2
 }
 
 test "a glass that's spilled on arrival has to be refilled before it wins" {
-  plan = "A...*\nB...."
+  floor = Floor.new("A...*\nB....")
   opening: List<(Move, Move)> = [(:faster, :hold), (:hold, :hold), (:faster, :hold)]
-  expect played(plan, opening).outcome(Floor.new(plan)) is none
-  expect played(plan, opening + [(:hold, :hold)]).outcome(Floor.new(plan)) == :you_won
+  expect race_after(floor, opening).outcome(floor) is none
+  expect race_after(floor, opening + [(:hold, :hold)]).outcome(floor) == :you_won
 }
 
 test "arriving together is a dead heat" {
-  plan = "BA.*"
-  expect played(plan, [(:faster, :faster), (:hold, :faster)]).outcome(Floor.new(plan)) == :dead_heat
+  floor = Floor.new("BA.*")
+  expect race_after(floor, [(:faster, :faster), (:hold, :faster)]).outcome(floor) == :dead_heat
 }
 
 // The model keeps no running total. It adds up every ripple that has reached a glass since it was

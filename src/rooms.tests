@@ -1,50 +1,34 @@
 import ./course { Course, all_strides }
+import ./position { Position }
 import ./race { Outcome, Race }
+import ./racing { against_him, play_keys, winning_line }
 import ./rival
 import ./walking { Move }
 
 const longest_race = 57  // in turns, as README.md promises
 
-// Plays a room to its end, and returns the race as it stood before each turn and after the last.
-fn play(room: Room, your_move: fn(Course, Race) -> Move) -> List<Race> {
+// Plays a room to its end, and returns the position before each turn and after the last.
+fn play(room: Room, your_move: fn(Course, Race) -> Move) -> List<Position> {
   course = Course.new(room.plan)
-  var race = Race.new(course.floor), history = [race] + List<Race>()
-  while race.outcome(course.floor) is none {
+  var position = Position.start(course.floor), history: List<Position> = [position]
+  while position.race.outcome(course.floor) is none {
     expect history.size <= longest_race
+    race = position.race
     yours: Move = if race.you.glass is :spilled { :hold } else { your_move(course, race) }
-    his = rival.choose(course, race, room.foresight, history.size - 1)
-    race = race.after(course.floor, yours, his)
-    history.push(race)
+    position = against_him(course, room, position, yours)
+    history.push(position)
   }
 
   history
 }
 
-fn outcome(room: Room, history: [Race]) -> Outcome? {
-  history[history.size - 1].outcome(Course.new(room.plan).floor)
-}
-
-// Plays moves that are given by their first letters.
-fn play_line(room: Room, line: Str) -> List<Race> {
-  var at = 0
-  play(room, (_, _) => {
-    at += 1
-    Move.all.first_where(move => move.name[0] == line[at - 1]) else panic("not a move")
-  })
-}
-
-table winning_line(room: Room) -> Str {
-  :breakfast_room => "frlfshhlr"
-  :palm_court     => "frlfsfshlrl"
-  :grill_room     => "lfrfrflffhl"
-  :banquet_hall   => "frlhhfrsflhl"
-  :winter_garden  => "flhrhlrhfhsr"
-  :unlisted_room  => "frlfslrfhrsf"
+fn outcome(room: Room, history: [Position]) -> Outcome? {
+  history[history.size - 1].race.outcome(Course.new(room.plan).floor)
 }
 
 test "every room can be won by turn 15, so a lost race always had a last chance" {
   room = each(Room.all)
-  history = play_line(room, winning_line(room))
+  history = play_keys(Course.new(room.plan), room, winning_line(room))
   expect outcome(room, history) == :you_won and history.size - 1 <= 15
 }
 
@@ -116,11 +100,11 @@ test "a race ends even if you know his moves, and play only to hold him up" {
 test "in the later rooms he stops dead, though walking on would be quicker and spill nothing" {
   room = each(Room.grill_room, Room.banquet_hall, Room.winter_garden, Room.unlisted_room)
   course = Course.new(room.plan)
-  history = play_line(room, winning_line(room))
+  history = play_keys(course, room, winning_line(room))
   var needless_stops = 0
   for turn in 1..history.size {
-    before = history[turn - 1]
-    him = history[turn].him
+    before = history[turn - 1].race
+    him = history[turn].race.him
     had_better = Move.all.any(move => {
       instead = before.swapped().forecast(course.floor, move)
       instead.glass is :full(_) and course.turns_to_go(instead) < course.turns_to_go(him)

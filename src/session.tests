@@ -1,4 +1,5 @@
 import ./race { Race }
+import ./racing { hinted_win, winning_line }
 import ./reading { read_his_water, read_row, read_screen }
 import ./walking { Move }
 
@@ -20,13 +21,13 @@ test "a line that isn't understood is told so, in a race or after it, and a blan
   var session = Session.new(:breakfast_room)
   expect session.answer(" ") == [session.prompt()]
   expect session.answer("dance") == ["That line isn't understood.", session.prompt()]
-  _ = session.type_keys("frlfshhlr")
+  _ = session.type_keys(winning_line(:breakfast_room))
   expect session.answer("dance") == ["That line isn't understood.", session.prompt()]
 }
 
 test "a win leads to the next room" {
   var session = Session.new(:breakfast_room)
-  expect session.type_keys("frlfshhlr").contains("You win.")
+  expect session.type_keys(winning_line(:breakfast_room)).contains("You win.")
   expect session.type_keys("h") == "Press Enter for the Palm Court, or type back, again or quit."
   expect session.answer("").join("\n").contains("Room 2 of 6, Palm Court, turn 1")
 }
@@ -51,7 +52,7 @@ test "a dead heat is nobody's win, and leads to the same room" {
 
 test "the verdict names the winner, and counts the turns" {
   var won = Session.new(:breakfast_room), lost = Session.new(:breakfast_room)
-  expect won.type_keys("frlfshhlr")
+  expect won.type_keys(winning_line(:breakfast_room))
     .contains("You get a full glass to the far table first, in 9 turns. You win.")
   _ = lost.type_keys("h".repeat(30))
   expect lost.screen().has("He gets a full glass to the far table first, in 8 turns. You lose.")
@@ -65,7 +66,7 @@ test "when a spill on arrival decides a race, the verdict says that a full glass
 
   // You both reach it on turn 12, and he spills.
   var won = Session.new(:winter_garden)
-  expect won.type_keys("flhrhlrhfhsr")
+  expect won.type_keys(winning_line(:winter_garden))
     .contains("You get a full glass to the far table first, in 12 turns. You win.")
 }
 
@@ -87,7 +88,7 @@ test "again starts the room afresh" {
 
 test "winning the last room ends the session" {
   var session = Session.new(:unlisted_room)
-  expect session.type_keys("frlfslrfhrsf").contains("You win.") and session.is_over
+  expect session.type_keys(winning_line(:unlisted_room)).contains("You win.") and session.is_over
 }
 
 // This reads only what a player would: the row for a move, and then the next screen.
@@ -234,14 +235,14 @@ test "going back never reaches into an earlier race or room" {
   _ = session.type_keys("f")
   _ = session.answer("again")
   session.expect_refuses(line, nothing_to_take_back)
-  _ = session.type_keys("frlfshhlr")
+  _ = session.type_keys(winning_line(:breakfast_room))
   expect session.answer("").join("\n").contains("Palm Court, turn 1")
   session.expect_refuses(line, nothing_to_take_back)
 }
 
 test "a win that's taken back no longer opens the next room" {
   var session = Session.new(:breakfast_room)
-  _ = session.type_keys("frlfshhlr")
+  _ = session.type_keys(winning_line(:breakfast_room))
   expect session.answer("back").join("\n").contains("Breakfast Room, turn 9")
   expect session.answer("") == [session.prompt()] and session.trial.room == :breakfast_room
 }
@@ -481,7 +482,7 @@ test "following hints wins every room, on the turn that each of them names" {
   [turn] = turns_named.keys() else panic("the hints named different turns")
   expect answer.contains("in {turn} turns. You win.\nHints: {keys.size}. Moves taken back: 0.\n")
   if session.trial.room == :unlisted_room {
-    expect keys == "frlhhhlrhhfrsf" and turn == "15"
+    expect keys == hinted_win and turn == "15"
     expect session.is_over and answer.contains("In a different hand.")
   }
 }
@@ -490,13 +491,14 @@ test "a refill, a refusal and a hint that names no move aren't counted, and agai
   var session = Session.new(:breakfast_room)
   _ = session.type_keys("frlfh")
   for line in ["hint", "back 6", "back", "again"] { _ = session.answer(line) }
-  expect session.type_keys("frlfshhlr").contains("You win.\nHints: 0. Moves taken back: 1.\n")
+  expect session.type_keys(winning_line(:breakfast_room))
+    .contains("You win.\nHints: 0. Moves taken back: 1.\n")
 }
 
 test "a win with no hint and no move taken back is unaided" {
   var session = Session.new(:breakfast_room)
   for line in ["f", "again", "back"] { _ = session.answer(line) }
-  expect session.type_keys("frlfshhlr").contains("You win.\nUnaided.\n")
+  expect session.type_keys(winning_line(:breakfast_room)).contains("You win.\nUnaided.\n")
   expect session.ask_for_hint() == "You have already won."
     and session.answer("help").has("Unaided.")
 }
@@ -507,11 +509,12 @@ test "the counts last through a loss and a win in the same room, and the next ro
   expect session.type_keys("hhhhhhhh").contains("You lose.")
   for line in ["", "again"] {
     _ = session.answer(line)
-    expect session.type_keys("frlfshhlr").contains("You win.\nHints: 2. Moves taken back: 2.\n")
+    expect session.type_keys(winning_line(:breakfast_room))
+      .contains("You win.\nHints: 2. Moves taken back: 2.\n")
   }
 
   _ = session.answer("")
-  expect session.type_keys("frlfsfshlrl").contains("You win.\nUnaided.\n")
+  expect session.type_keys(winning_line(:palm_court)).contains("You win.\nUnaided.\n")
 }
 
 fn Session.type_line(edit self, line: Str) -> Text { @answer(line).join("\n") }
@@ -542,7 +545,7 @@ test "a line that wins with its last letter has no count" {
 
 test "the moves after a verdict are dropped and counted, and another line gets just the prompt" {
   var session = greeted(:breakfast_room)
-  expect session.type_line("frlfshhlrhh")
+  expect session.type_line(winning_line(:breakfast_room) + "hh")
     .ends_with("in 9 turns. You win.\nUnaided.\nMoves not played: 2.\n{session.prompt()}")
   won = copy session
   expect session.answer("hh") == [won.prompt()] and session == won
@@ -583,8 +586,8 @@ test "a very long line stops at its verdict, and the count follows the last chan
 
 test "a line that wins the last room ends the game with no count" {
   var session = greeted(:unlisted_room)
-  _ = session.answer("fr")
-  answer = session.type_line("lhhhlrhhfrsfhh")
+  _ = session.answer(hinted_win[..2])
+  answer = session.type_line(hinted_win[2..] + "hh")
   expect answer.contains("in 15 turns. You win.\nUnaided.\n\nObservation 18. In a different hand.")
   expect answer.ends_with("it is called Subject A.") and session.is_over
   expect not answer.contains("Moves not played")

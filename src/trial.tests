@@ -1,23 +1,12 @@
 import ./course { all_strides }
-import ./race { Waiter }
-import ./water { Glass, Ripple }
+import ./racing { Placed, race_among }
 import ./wording
 
-// A waiter who is a move or two from the far table. `place` picks one of those strides.
-data Arriving { place: u16, glass: Glass, sent: Ripple }
-
-fn Arriving.waiter(self, course: Course) -> Waiter {
-  near = all_strides(course.floor).filter(stride => 1 <= course.distance(stride) <= 2)
-  Waiter { stride: near[Int(@place) % near.size], glass: @glass, sent: @sent }
-}
-
-test "what a verdict says is what happened, however close the finish" (
-  you: Arriving,
-  him: Arriving,
-) {
+test "what a verdict says is what happened, however close the finish" (you: Placed, him: Placed) {
   room = Room.breakfast_room
   course = Course.new(room.plan)
-  race = Race { you: you.waiter(course), him: him.waiter(course) }
+  near = all_strides(course.floor).filter(stride => 1 <= course.distance(stride) <= 2)
+  race = race_among(near, you, him)
   var trial = Trial { room, course, position: Position { race, turns_played: 0 }, choices: [] }
   var history: List<Race> = [race]
   while trial.outcome() is none {

@@ -3,10 +3,10 @@
 set -e
 
 # Wins all six rooms, typing a letter on each line and Enter between rooms.
-for moves in frlfshhlr frlfsfshlrl lfrfrflffhl frlhhfrsflhl flhrhlrhfhsr frlfslrfhrsf; do
+while read -r moves; do
   echo "$moves" | fold -w 1
   echo
-done | "$PROGRAM" > won
+done < "$(dirname "$0")/winning_lines.txt" | "$PROGRAM" > won
 test "$(grep -c 'You win\.$' won)" = 6
 grep -q 'In a different hand' won
 test -z "$(awk 'length > 80' won)"

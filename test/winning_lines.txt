@@ -1,0 +1,6 @@
+frlfshhlr
+frlfsfshlrl
+lfrfrflffhl
+frlhhfrsflhl
+flhrhlrhfhsr
+frlfslrfhrsf
