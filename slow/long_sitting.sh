@@ -1,7 +1,5 @@
 #!/bin/sh
-# Loses hundreds of races in the room where he searches furthest. PROGRAM is the built program.
-set -e
-
-printed=$(awk 'BEGIN { for (i = 0; i < 2000; i++) print "l\nr\n" }' | "$PROGRAM" --room 6)
-test "$(echo "$printed" | grep -c 'You lose\.$')" -ge 200
-test "$(echo "$printed" | grep -c 'You win\.$')" = 0
+# Runs test/lost_races.sh at 20 times its size, which takes minutes. $PROGRAM is the built program.
+# This adds only length: the game has to last for hundreds of races in one sitting, as the observer
+# counts thousands of observations and hundreds of glasses. No other test gets that far.
+exec "$(dirname "$0")/../test/lost_races.sh" 2000

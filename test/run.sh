@@ -14,8 +14,3 @@ test -z "$(awk 'length > 80' won)"
 # A line of 10 MB that isn't UTF-8 is just not a move.
 { head -c 10000000 /dev/zero | tr '\0' '\377'; printf '\nf\n'; } | "$PROGRAM" > long
 grep -q 'turn 2$' long
-
-# A run of races in the room where he searches furthest, all lost by turning on the spot.
-awk 'BEGIN { for (i = 0; i < 100; i++) print "l\nr\n" }' | "$PROGRAM" --room 6 > lost
-test "$(grep -c 'You lose\.$' lost)" -ge 10
-test "$(grep -c 'You win\.$' lost)" = 0
