@@ -3,6 +3,66 @@ import ./racing { hinted_win, winning_line }
 import ./reading { read_his_water, read_row, read_screen }
 import ./walking { Move }
 
+// A sitting, with what the player has been shown. It's here because it looks inside a Session, and
+// the tests in the other files that play whole games use it too.
+pub data Game {
+  session: Session,
+  answer: List<Text>,   // to the last line, or else the greeting
+  printed: List<Text>,  // in the whole sitting
+}
+
+pub fn Game.new(room: Room) -> Game {
+  var session = Session.new(room)
+  greeting = session.greet()
+  Game { session, answer: greeting, printed: greeting }
+}
+
+// A new game, in which these lines have been typed.
+pub fn Game.after(room: Room, lines: [Text]) -> Game {
+  var game = Game.new(room)
+  _ = game.type_in(lines)
+  game
+}
+
+// Returns the answer to the last of the lines.
+pub fn Game.type_in(edit self, lines: [Text]) -> Text {
+  for line in lines {
+    @answer = @session.answer(line)
+    @printed.extend(@answer)
+  }
+
+  @answer.join("\n")
+}
+
+// A line for each letter.
+pub fn one_by_one(keys: Str) -> List<Text> { keys.char_list().map(key => "{key}") }
+
+pub fn Game.trial(self) -> read Trial { @session.trial }
+pub fn Game.is_racing(self) -> Bool { @session.trial.outcome() is none }
+pub fn Game.screen(self) -> List<Text> { @session.screen() }
+pub fn Game.prompt(self) -> Text { @session.prompt() }
+
+// The line gets one line and the prompt, and changes nothing, even for the observer.
+pub fn Game.expect_refuses(edit self, line: Str, reason: Str) {
+  before = copy @session
+  _ = @type_in([line])
+  expect @answer == [reason, before.prompt()] and @session == before
+}
+
+// Returns the advice, which is followed by the prompt and leaves the race and the observer alone.
+pub fn Game.ask_for_hint(edit self) -> Text {
+  before = copy @session
+  answer = @type_in(["hint"])
+  expect @session == Session { ..before, aid: @session.aid }
+  answer.strip_suffix("\n{before.prompt()}") else panic("advice isn't followed by the prompt")
+}
+
+pub const nothing_to_take_back = "There's no move to take back in this race."
+
+pub fn last_chance_was(turn: Int) -> Text {
+  "Your last chance to win by turn 15 was turn {turn}: type back {turn}."
+}
+
 // Types each letter as a line, and returns the answer to the last.
 fn Session.type_keys(edit self, keys: Str) -> Text {
   var answer = ""
@@ -192,7 +252,6 @@ test "a reference to an earlier observation isn't printed as if it were a new on
   expect printed.count(line => line.starts_with("Observation 4.")) == 1
 }
 
-const nothing_to_take_back = "There's no move to take back in this race."
 const not_a_choice = "That isn't a turn on which you chose a move in this race."
 
 // The line gets one line and the prompt, and changes nothing, even for the observer.
@@ -377,144 +436,6 @@ test "whatever you take back, a spill refers to the same dead stop as if you had
     expect references_in(standing) == references_in(expected)
     if session.trial.outcome() is not none { return }
   }
-}
-
-fn last_chance_was(turn: Int) -> Text {
-  "Your last chance to win by turn 15 was turn {turn}: type back {turn}."
-}
-
-test "the last chance comes between the prompt and a verdict that isn't a win" {
-  set_time_limit(120s)
-  (room, keys, ending, turn) = each(
-    (Room.breakfast_room, "frlfhslr", "in 9 turns. Nobody wins.", 5),
-    (Room.palm_court, "lffrsfhsrlhr", "in 13 turns. Nobody wins.", 10),
-    (Room.unlisted_room, "rflfrslfrl", "in 13 turns. You lose.", 1),
-  )
-
-  var session = Session.new(room)
-  expect session.type_keys(keys).ends_with("{ending}\n{last_chance_was(turn)}\n{session.prompt()}")
-  expect session.answer("back {turn}").join("\n").contains("{room.title}, turn {turn}\n")
-  if turn == 1 { session.expect_refuses("back", nothing_to_take_back) }
-}
-
-test "the last chance is in the race as it now stands" {
-  var session = Session.new(:breakfast_room)
-  expect session.type_keys("frlfhslr").contains(last_chance_was(5))
-  _ = session.answer("back 2")
-  _ = session.type_keys("h".repeat(20))
-  expect session.answer("help").has(last_chance_was(2))
-}
-
-// Returns the advice, which is followed by the prompt and leaves the race and the observer alone.
-fn Session.ask_for_hint(edit self) -> Text {
-  before = copy self
-  var lines = @answer("hint")
-  expect lines.pop() == before.prompt() and self == Session { ..before, aid: @aid }
-  lines.join("\n")
-}
-
-test "a hint names the move that wins soonest, until you've won" {
-  var session = Session.new(:breakfast_room)
-  expect session.ask_for_hint() == "Hint: f (faster) can win on turn 9."
-  _ = session.type_keys("frlf")
-  expect session.ask_for_hint() == "Hint: s (slower) can win on turn 9."
-  _ = session.type_keys("shl")
-  expect session.ask_for_hint() == "Hint: f (faster) can win on turn 10."
-  expect session.type_keys("frr")
-    .contains("in 10 turns. You win.\nHints: 3. Moves taken back: 0.\n")
-  expect session.ask_for_hint() == "You have already won."
-}
-
-fn no_win_in_time(last_chance: Int) -> Text {
-  """
-    No moves win by turn 15, and hints look no further. A later win still counts.
-    {last_chance_was(last_chance)}
-    """
-}
-
-test "when no moves win by turn 15, a hint says so, and it's too late only after the verdict" {
-  var session = Session.new(:breakfast_room)
-  _ = session.type_keys("frlfh")
-  expect session.ask_for_hint() == no_win_in_time(5)
-  _ = session.answer("again")
-  (keys, ending) = each(("frlfhslr", "Nobody wins."), ("frlfhhhhhhhhhh", "You lose."))
-  _ = session.type_keys(keys)
-  expect session.screen().any(line => line.ends_with(ending))
-  expect session.ask_for_hint() == "Too late. {last_chance_was(5)}"
-}
-
-test "one move from a win on turn 16, a hint doesn't say that it's too late, and isn't counted" {
-  var session = Session.new(:banquet_hall)
-  _ = session.type_keys("frrlhlfrslhhfh")
-  expect session.ask_for_hint() == no_win_in_time(12)
-  expect session.type_keys("l").contains("in 16 turns. You win.\nUnaided.\n")
-}
-
-test "when no moves win by turn 15, going back to the last chance gets a hint that does" {
-  var session = Session.new(:banquet_hall)
-  _ = session.type_keys("frrlhlfrslh")
-  expect session.ask_for_hint() == no_win_in_time(12)
-  _ = session.answer("back 12")
-  expect session.ask_for_hint() == "Hint: f (faster) can win on turn 15."
-}
-
-test "a tie goes to the first of h, f, l, r, s, and a hint can mend a spill on arrival" {
-  var session = Session.new(:palm_court)
-  _ = session.type_keys("frlfsf")
-  expect session.ask_for_hint() == "Hint: h (hold) can win on turn 11."
-  _ = session.answer("again")
-  expect session.type_keys("lffrsfhsrlhr").contains(last_chance_was(10))
-  _ = session.answer("back 10")
-  expect session.ask_for_hint() == "Hint: f (faster) can win on turn 12."
-}
-
-test "following hints wins every room, on the turn that each of them names" {
-  set_time_limit(120s)
-  var session = Session.new(each(Room.all)), keys = "", turns_named = Set<Text>(), answer = ""
-  while session.trial.outcome() is none {
-    ["Hint:", key, _, "can", "win", "on", "turn", turn] =
-      session.ask_for_hint().words().list() else panic("not a hint")
-    keys.add(key)
-    turns_named.add(turn.trim_suffix("."))
-    answer = session.type_keys(key)
-  }
-
-  [turn] = turns_named.keys() else panic("the hints named different turns")
-  expect answer.contains("in {turn} turns. You win.\nHints: {keys.size}. Moves taken back: 0.\n")
-  if session.trial.room == :unlisted_room {
-    expect keys == hinted_win and turn == "15"
-    expect session.is_over and answer.contains("In a different hand.")
-  }
-}
-
-test "a refill, a refusal and a hint that names no move aren't counted, and again keeps the counts" {
-  var session = Session.new(:breakfast_room)
-  _ = session.type_keys("frlfh")
-  for line in ["hint", "back 6", "back", "again"] { _ = session.answer(line) }
-  expect session.type_keys(winning_line(:breakfast_room))
-    .contains("You win.\nHints: 0. Moves taken back: 1.\n")
-}
-
-test "a win with no hint and no move taken back is unaided" {
-  var session = Session.new(:breakfast_room)
-  for line in ["f", "again", "back"] { _ = session.answer(line) }
-  expect session.type_keys(winning_line(:breakfast_room)).contains("You win.\nUnaided.\n")
-  expect session.ask_for_hint() == "You have already won."
-    and session.answer("help").has("Unaided.")
-}
-
-test "the counts last through a loss and a win in the same room, and the next room starts at 0" {
-  var session = Session.new(:breakfast_room)
-  for line in ["hint", "hint", "f", "r", "back 1"] { _ = session.answer(line) }
-  expect session.type_keys("hhhhhhhh").contains("You lose.")
-  for line in ["", "again"] {
-    _ = session.answer(line)
-    expect session.type_keys(winning_line(:breakfast_room))
-      .contains("You win.\nHints: 2. Moves taken back: 2.\n")
-  }
-
-  _ = session.answer("")
-  expect session.type_keys(winning_line(:palm_court)).contains("You win.\nUnaided.\n")
 }
 
 fn Session.type_line(edit self, line: Str) -> Text { @answer(line).join("\n") }
