@@ -1,5 +1,5 @@
-// Reads a screen back as a player would, for the tests of the board and the session. It works from
-// the printed words alone, and calls none of the code that draws them.
+// Reads a screen or the observations back as a player would, for the tests of the board and of
+// whole games. It works from the printed words alone, and calls none of the code that prints them.
 import ./floor { Heading, Square }
 import ./race { Race, Waiter }
 import ./walking { Move, Pace, Stride }
@@ -141,6 +141,22 @@ pub fn read_his_water(lines: [Text]) -> Map<Move, Glass> {
   }
 
   glasses
+}
+
+pub fn observation_numbers(printed: [Text]) -> List<Int> {
+  printed.filter_map(line => (try line.strip_prefix("Observation ")).cut('.').0.to_int())
+}
+
+// The number of each observation of a spill of yours, and of the one that it refers you to.
+pub fn spills_in(printed: [Text]) -> List<(Int, Int?)> {
+  printed.join(" ").split_text("Observation ").filter_map(note => {
+    if not note.contains("Subject A spilled.") and not note.contains("Subject A's water over") {
+      return none
+    }
+
+    number = note.cut('.').0.to_int() else panic("an observation has no number")
+    (number, note.cut_text("See observation ").1?.cut('.').0.to_int())
+  })
 }
 
 fn read_turns(text: Str) -> Int { read_number(text.words().list()[2]) }

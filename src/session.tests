@@ -1,6 +1,6 @@
 import ./race { Race }
-import ./racing { hinted_win, winning_line }
-import ./reading { read_his_water, read_row, read_screen }
+import ./racing { winning_line }
+import ./reading { observation_numbers, read_his_water, read_row, read_screen, spills_in }
 import ./walking { Move }
 
 // A sitting, with what the player has been shown. It's here because it looks inside a Session, and
@@ -370,18 +370,6 @@ test "the observer refers you to a turn that stands, and not to one that you too
   expect answer.contains("Subject A refilled.") and answer.contains("See observation") == is_cited
 }
 
-// The number of each observation of a spill of yours, and of the one that it refers you to.
-fn spills_in(printed: [Text]) -> List<(Int, Int?)> {
-  printed.join(" ").split_text("Observation ").filter_map(note => {
-    if not note.contains("Subject A spilled.") and not note.contains("Subject A's water over") {
-      return none
-    }
-
-    number = note.cut('.').0.to_int() else panic("an observation has no number")
-    (number, note.cut_text("See observation ").1?.cut('.').0.to_int())
-  })
-}
-
 // Types each word as a line, in a new game.
 fn spills_after(room: Room, words: Str) -> List<(Int, Int?)> {
   var session = greeted(room)
@@ -407,7 +395,7 @@ test "a spill that stands has used up the reference to a dead stop, even after g
 // Numbers run on when you go back, so this gives each reference as a place among these
 // observations.
 fn references_in(printed: [Text]) -> List<Int?> {
-  numbers = observation_numbers(printed.join("\n"))
+  numbers = observation_numbers(printed)
   spills_in(printed).map(((_, stop)) => stop.map(number => {
     numbers.find(number) else panic("a spill refers to an observation that doesn't stand")
   }))
@@ -444,151 +432,6 @@ fn greeted(room: Room) -> Session {
   var session = Session.new(room)
   _ = session.greet()
   session
-}
-
-fn observation_numbers(answer: Str) -> List<Int> {
-  answer.lines().filter_map(line => (try line.strip_prefix("Observation ")).cut('.').0.to_int())
-}
-
-test "a line of moves gets each observation and then one screen, and back takes back one move" {
-  var session = greeted(:breakfast_room)
-  answer = session.type_line("frl")
-  expect observation_numbers(answer) == [2, 3, 4] and not answer.contains("Moves not played")
-  expect answer.count("Room 1 of 6") == 1 and answer.contains("Breakfast Room, turn 4\n")
-  expect session.type_line("back").contains("Breakfast Room, turn 3\n")
-}
-
-test "a line that wins with its last letter has no count" {
-  var session = greeted(:breakfast_room)
-  expect session.type_line(" F R L f  shhlr ")
-    .ends_with("in 9 turns. You win.\nUnaided.\n{session.prompt()}")
-}
-
-test "the moves after a verdict are dropped and counted, and another line gets just the prompt" {
-  var session = greeted(:breakfast_room)
-  expect session.type_line(winning_line(:breakfast_room) + "hh")
-    .ends_with("in 9 turns. You win.\nUnaided.\nMoves not played: 2.\n{session.prompt()}")
-  won = copy session
-  expect session.answer("hh") == [won.prompt()] and session == won
-  _ = session.answer("back 5")
-  expect session.type_line("shhlr").contains("You win.\nHints: 0. Moves taken back: 5.\n")
-}
-
-test "a line stops at an impossible move, and has no screen if that's its first" {
-  var session = greeted(:breakfast_room)
-  answer = session.type_line("frlffs")
-  ending = "You're already running.\nMoves not played: 2.\n{session.prompt()}"
-  expect observation_numbers(answer) == [2, 3, 4, 5] and answer.contains("Breakfast Room, turn 5\n")
-  expect answer.ends_with("\n{ending}")
-  stopped = copy session
-  expect session.type_line("fs") == ending and session == stopped
-}
-
-test "a line with any other character in it plays nothing" {
-  var session = greeted(:breakfast_room)
-  session.expect_refuses(each("frx", "f,r", "f2", "faster right"), "That line isn't understood.")
-}
-
-test "a refill uses no letter of a line" {
-  var session = greeted(:breakfast_room)
-  _ = session.answer("frlf")
-  answer = session.type_line("hs")
-  expect observation_numbers(answer) == [6, 7, 8] and answer.contains("Breakfast Room, turn 8\n")
-  expect answer.contains(each("6. Subject A kept", "7. Subject A refilled", "8. Subject A slowed"))
-  expect session.type_line("back").contains("Breakfast Room, turn 7\n")
-}
-
-test "a very long line stops at its verdict, and the count follows the last chance" {
-  var session = greeted(:breakfast_room)
-  expect session.type_line("h".repeat(100_000)).ends_with(
-    "in 8 turns. You lose.\n{last_chance_was(1)}\nMoves not played: 99992.\n{session.prompt()}"
-  )
-}
-
-test "a line that wins the last room ends the game with no count" {
-  var session = greeted(:unlisted_room)
-  _ = session.answer(hinted_win[..2])
-  answer = session.type_line(hinted_win[2..] + "hh")
-  expect answer.contains("in 15 turns. You win.\nUnaided.\n\nObservation 18. In a different hand.")
-  expect answer.ends_with("it is called Subject A.") and session.is_over
-  expect not answer.contains("Moves not played")
-}
-
-test "a line stops before a spill that wasn't shown, and the next line may begin with it" {
-  var session = greeted(:breakfast_room)
-  answer = session.type_line("frlfhs")
-  expect observation_numbers(answer) == [2, 3, 4, 5] and answer.contains("Breakfast Room, turn 5\n")
-  expect answer.lines().any(row => row.starts_with("h  hold") and row.contains("SPILL"))
-  expect answer.ends_with(
-    "\nYour next move, h (hold), would spill.\nMoves not played: 2.\n{session.prompt()}"
-  )
-  expect observation_numbers(session.type_line("hs")) == [6, 7, 8]
-}
-
-fn shows_a_spill(screen: [Text], move: Move) -> Bool {
-  screen.any(row => row.starts_with("{move.key()}  {move.name}") and row.contains("SPILL"))
-}
-
-// The model types a line's letters one to a line, and puts its answer together from theirs.
-fn Session.answer_by_letters(edit self, moves: [Move]) -> Text {
-  var observations = "", screen = "", reason = "", played = 0
-  for move in moves {
-    if @trial.outcome() is not none { break }
-    if played > 0 and shows_a_spill(@screen(), move) {
-      reason = "Your next move, {move.key()} ({move.name}), would spill.\n"
-      break
-    }
-
-    answer = @type_line(move.key())
-    shown = if @is_over { answer[..] } else { answer.trim_suffix(@prompt()) }
-    (observed, some(rest)) = shown.cut_text("\n\n+") else {
-      reason = shown
-      break
-    }
-
-    observations.add(observed)
-    screen = "\n\n+{rest}"
-    played += 1
-  }
-
-  if @is_over { return observations + screen }
-  is_counted = moves.size > 1 and played < moves.size and (played > 0 or reason != "")
-  count = if is_counted { "Moves not played: {moves.size - played}.\n" } else { "" }
-  "{observations}{screen}{reason}{count}{@prompt()}"
-}
-
-type LineOfMoves = List<Move> where 1 <= it.size <= 12
-type LinesOfMoves = List<LineOfMoves> where it.size <= 6
-
-test "the moves that a line plays do just what they'd have done typed one to a line" (
-  room: Room,
-  lines: LinesOfMoves,
-) {
-  set_time_limit(120s)
-  var session = greeted(room), model = greeted(room)
-  for moves in lines {
-    line = moves.map(move => move.key()).join("")
-    expect session.type_line(line) == model.answer_by_letters(moves) and session == model
-    if session.is_over { return }
-  }
-}
-
-// This reads only what a player would: the screen before a line, and the line's observations.
-test "whatever line is typed, you spill only as the screen before it said" (
-  room: Room,
-  lines: LinesOfMoves,
-) {
-  set_time_limit(120s)
-  var session = Session.new(room)
-  var screen = session.greet()
-  for moves in lines {
-    answer = session.answer(moves.map(move => move.key()).join(""))
-    said = answer.join(" ")
-    spills = said.count("Subject A spilled.") + said.count("Subject A's water over the rim.")
-    expect spills == if shows_a_spill(screen, moves[0]) { 1 } else { 0 }
-    if session.trial.outcome() is not none { return }
-    if said.contains("Observation") { screen = answer }
-  }
 }
 
 // That observation's words, on one line and without its number.
