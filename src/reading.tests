@@ -147,6 +147,12 @@ pub fn observation_numbers(printed: [Text]) -> List<Int> {
   printed.filter_map(line => (try line.strip_prefix("Observation ")).cut('.').0.to_int())
 }
 
+// That observation's words, on one line and without its number.
+pub fn read_observation(printed: [Text], number: Int) -> Text {
+  rest = printed.join("\n").cut_text("Observation {number}. ").1 else panic("no such observation")
+  rest.cut_text("\n\n").0.cut_text("\nObservation ").0.replace("\n", " ")
+}
+
 // The number of each observation of a spill of yours, and of the one that it refers you to.
 pub fn spills_in(printed: [Text]) -> List<(Int, Int?)> {
   printed.join(" ").split_text("Observation ").filter_map(note => {

@@ -1,6 +1,6 @@
 import ./race { Race }
 import ./racing { winning_line }
-import ./reading { observation_numbers, read_his_water, read_row, read_screen, spills_in }
+import ./reading { read_his_water, read_observation, read_row, read_screen }
 import ./walking { Move }
 
 // A sitting, with what the player has been shown. It's here because it looks inside a Session, and
@@ -232,26 +232,6 @@ test "any answer fits 80 columns, ends in a question, and says too late only aft
   }
 }
 
-test "observations are numbered in one run, through losses, restarts and new rooms" {
-  var session = Session.new(:breakfast_room)
-  var printed = session.greet()
-  typed = ["f", "again"] + List.filled(20, "h") + [""] + "f r l f s h h l r".words().list() + [""]
-  for line in typed { printed.append(session.answer(line)) }
-
-  observations = printed.filter(line => line.starts_with("Observation "))
-  expect session.trial.room == :palm_court
-  for at, line in observations { expect line.starts_with("Observation {at + 1}. ") }
-}
-
-test "a reference to an earlier observation isn't printed as if it were a new one" {
-  var session = Session.new(:banquet_hall)
-  var printed = session.greet()
-  for key in "frlrff".chars { printed.append(session.answer("{key}")) }
-
-  expect printed.join(" ").contains("See observation 4.")
-  expect printed.count(line => line.starts_with("Observation 4.")) == 1
-}
-
 const not_a_choice = "That isn't a turn on which you chose a move in this race."
 
 // The line gets one line and the prompt, and changes nothing, even for the observer.
@@ -359,119 +339,12 @@ test "after going back, the game is as if you had never made the moves that you 
     and session.trial.choices == fresh.trial.choices
 }
 
-test "the observer refers you to a turn that stands, and not to one that you took back" {
-  // He pauses on turn 3, in observation 4, and both lines of play end in a spill of yours.
-  (back, keys, is_cited) = each(("back 5", "rff", true), ("back 1", "lfh", false))
-  var session = Session.new(:banquet_hall)
-  _ = session.greet()
-  _ = session.type_keys("frlr")
-  _ = session.answer(back)
-  answer = session.type_keys(keys).replace("\n", " ")
-  expect answer.contains("Subject A refilled.") and answer.contains("See observation") == is_cited
-}
-
-// Types each word as a line, in a new game.
-fn spills_after(room: Room, words: Str) -> List<(Int, Int?)> {
-  var session = greeted(room)
-  spills_in(words.words().list().flat_map(word => session.answer(word)))
-}
-
-test "taking back a dead stop leaves the one before it, and making it again gives it a new number" {
-  expect spills_after(:winter_garden, "f l l l l h") == [(7, 6)]
-  expect spills_after(:winter_garden, "f l l l l l back h") == [(9, 6)]
-  expect spills_after(:winter_garden, "f l l l l back l h") == [(9, 8)]
-}
-
-test "a spill that you took back hasn't used up the reference to a dead stop" {
-  expect spills_after(:grill_room, "l h f h back h") == [(4, none), (6, 5), (9, 5)]
-  expect spills_after(:winter_garden, "f r f f h h back h") == [(7, 6), (10, 6)]
-  expect spills_after(:unlisted_room, "h l h h l f back h h h") == [(6, none), (8, 7), (13, 7)]
-}
-
-test "a spill that stands has used up the reference to a dead stop, even after going back" {
-  expect spills_after(:grill_room, "l h f r h h back f") == [(4, none), (7, 5), (11, none)]
-}
-
-// Numbers run on when you go back, so this gives each reference as a place among these
-// observations.
-fn references_in(printed: [Text]) -> List<Int?> {
-  numbers = observation_numbers(printed)
-  spills_in(printed).map(((_, stop)) => stop.map(number => {
-    numbers.find(number) else panic("a spill refers to an observation that doesn't stand")
-  }))
-}
-
-// A move that's made twice. The first time it's followed by others, and they're all taken back.
-data Rethink { kept: Move, tried: Tried }
-type Tried = List<Move> where it.size <= 2
-type Rethinks = List<Rethink> where it.size <= 12
-
-test "whatever you take back, a spill refers to the same dead stop as if you had never made it" (
-  room: Room,
-  rethinks: Rethinks,
-) {
-  set_time_limit(120s)
-  var session = greeted(room), fresh = greeted(room)
-  var standing = List<Text>(), expected = List<Text>()
-  for rethink in rethinks {
-    turn = session.trial.position.turn()
-    for move in [rethink.kept] + rethink.tried { _ = session.answer(move.key()) }
-    if session.is_over { return }
-    _ = session.answer("back {turn}")
-
-    standing.append(session.answer(rethink.kept.key()))
-    expected.append(fresh.answer(rethink.kept.key()))
-    expect references_in(standing) == references_in(expected)
-    if session.trial.outcome() is not none { return }
-  }
-}
-
 fn Session.type_line(edit self, line: Str) -> Text { @answer(line).join("\n") }
 
 fn greeted(room: Room) -> Session {
   var session = Session.new(room)
   _ = session.greet()
   session
-}
-
-// That observation's words, on one line and without its number.
-fn observation(printed: [Text], number: Int) -> Text {
-  rest = printed.join("\n").cut_text("Observation {number}. ").1 else panic("no such observation")
-  rest.cut_text("\n\n").0.cut_text("\nObservation ").0.replace("\n", " ")
-}
-
-test "the glasses are counted in words up to twelve, and then in digits" {
-  var session = greeted(:breakfast_room), losses = List<Text>()
-  for _ in 0..11 {
-    losses.push(session.type_line("hhhhhhhh").replace("\n", " "))
-    _ = session.answer("")
-  }
-
-  expect losses[0].contains("Three glasses now set.")
-  expect losses[9].contains("Twelve glasses now set.")
-  expect losses[10].contains("13 glasses now set.")
-}
-
-test "the first time that the waiters share a square is remarked on, and only the first" {
-  var session = greeted(:breakfast_room)
-  printed = ["f", "r", "l", "again", "f", "r", "l"].flat_map(line => session.answer(line))
-  expect observation(printed, 3)
-    .ends_with("Subject A reports a smell of starch, and a murmured apology.")
-  expect observation(printed, 7).ends_with("Subject B turned left. No wires found.")
-}
-
-test "a dead heat is observed, and sets a glass" {
-  var session = greeted(:breakfast_room)
-  expect observation([session.type_keys("frlfhslr")], 11)
-    == "Both glasses set down together. Only one sound. Three glasses now set."
-}
-
-test "a loss in the last room is observed, and sets a glass" {
-  var session = greeted(:unlisted_room)
-  answer = session.type_keys("rflfrslfrl")
-  expect answer.contains("in 13 turns. You lose.")
-  expect observation([answer], 15)
-    == "I served first. Correction: Subject B served first. Three glasses now set."
 }
 
 test "the screen counts one turn to go in the singular" {
@@ -486,7 +359,7 @@ test "back N may have capitals, a tab and leading zeros" {
   var session = greeted(:breakfast_room), fresh = greeted(:breakfast_room)
   _ = session.answer("frlf")
   answer = session.type_line("BACK\t003")
-  expect observation([answer], 6).starts_with("Subject A went back to turn 3.")
+  expect read_observation([answer], 6).starts_with("Subject A went back to turn 3.")
   expect answer.cut_text("\n\n+").1 == fresh.type_line("fr").cut_text("\n\n+").1
   expect answer.contains("Breakfast Room, turn 3\n")
 }
