@@ -102,7 +102,7 @@ test "whatever you take back, a spill refers to the same dead stop as if you had
   var game = Game.new(room), fresh = Game.new(room)
   var standing = List<Text>(), expected = List<Text>()
   for rethink in rethinks {
-    turn = game.trial().position.turn()
+    turn = game.turn()
     _ = game.type_in(([rethink.kept] + rethink.tried).map(move => "{move.key()}"))
     if game.session.is_over { return }
 

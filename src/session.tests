@@ -1,6 +1,6 @@
 import ./race { Race }
 import ./racing { winning_line }
-import ./reading { read_his_water, read_observation, read_row, read_screen }
+import ./reading { read_his_water, read_row, read_screen }
 import ./walking { Move }
 
 // A sitting, with what the player has been shown. It's here because it looks inside a Session, and
@@ -38,6 +38,8 @@ pub fn Game.type_in(edit self, lines: [Text]) -> Text {
 pub fn one_by_one(keys: Str) -> List<Text> { keys.char_list().map(key => "{key}") }
 
 pub fn Game.trial(self) -> read Trial { @session.trial }
+pub fn Game.race(self) -> Race { @session.trial.position.race }
+pub fn Game.turn(self) -> Int { @session.trial.position.turn() }
 pub fn Game.is_racing(self) -> Bool { @session.trial.outcome() is none }
 pub fn Game.screen(self) -> List<Text> { @session.screen() }
 pub fn Game.prompt(self) -> Text { @session.prompt() }
@@ -61,6 +63,32 @@ pub const nothing_to_take_back = "There's no move to take back in this race."
 
 pub fn last_chance_was(turn: Int) -> Text {
   "Your last chance to win by turn 15 was turn {turn}: type back {turn}."
+}
+
+// A line for a test to draw.
+pub type Line =
+  | move(Move)
+  | moves(Move, Move, Move)
+  | back
+  | back_to(SmallTurn)
+  | blank
+  | again
+  | help
+  | other(Text)
+
+pub type SmallTurn = Int where 0 <= it <= 8
+
+pub fn Line.typed(self) -> Text {
+  match self {
+    :move(move) => move.key()
+    :moves(first, second, third) => "{first.key()}{second.key()} {third.key()}"
+    :back => "back"
+    :back_to(turn) => "back {turn}"
+    :blank => ""
+    :again => "again"
+    :help => "help"
+    :other(text) => text
+  }
 }
 
 // Types each letter as a line, and returns the answer to the last.
@@ -190,37 +218,15 @@ test "what a move's row says is what happens" (room: Room, moves: List<Move>) {
   }
 }
 
-type Line =
-  | move(Move)
-  | moves(Move, Move, Move)
-  | back
-  | back_to(SmallTurn)
-  | blank
-  | again
-  | help
-  | other(Text)
-
-type SmallTurn = Int where 0 <= it <= 8
-
 test "any answer fits 80 columns, ends in a question, and says too late only after a verdict" (
   room: Room,
   lines: List<Line>,
 ) {
   set_time_limit(5m)
   var session = Session.new(room)
-  typed: List<Text> = lines.map(line => match line {
-    :move(move) => "{move.key()}"
-    :moves(first, second, third) => "{first.key()}{second.key()} {third.key()}"
-    :back => "back"
-    :back_to(turn) => "back {turn}"
-    :blank => ""
-    :again => "again"
-    :help => "help"
-    :other(text) => text
-  })
 
   // A hint is slow in a test's build, so there's just one, from wherever the other lines led.
-  for line in typed + ["hint"] {
+  for line in lines.map(line => line.typed()) + ["hint"] {
     answer = session.answer(line)
     expect answer.all(printed => printed.size <= 80)
     if answer.join(" ").lower_ascii().contains("too late") {
@@ -230,113 +236,6 @@ test "any answer fits 80 columns, ends in a question, and says too late only aft
     if session.is_over { return }
     expect answer.last() == session.prompt()
   }
-}
-
-const not_a_choice = "That isn't a turn on which you chose a move in this race."
-
-// The line gets one line and the prompt, and changes nothing, even for the observer.
-fn Session.expect_refuses(edit self, line: Str, reason: Str) {
-  before = copy self
-  expect @answer(line) == [reason, before.prompt()] and self == before
-}
-
-test "back N after a verdict makes the next observation, and shows that turn as it was" {
-  var session = Session.new(:breakfast_room)
-  _ = session.greet()
-  turn_5 = session.type_keys("frlf").cut_text("\n\n+").1 else panic("no map")
-  ending = session.type_keys("hslr")
-  expect ending.contains("in 9 turns. Nobody wins.") and ending.contains("Observation 11. ")
-
-  answer = session.answer("back 5").join("\n")
-  expect answer.starts_with("\nObservation 12. Subject A went back to turn 5.")
-  expect answer.count("Observation") == 1 and answer.cut_text("\n\n+").1 == turn_5
-
-  // The dead heat's glass is still set.
-  won = session.type_keys("shhlr").replace("\n", " ")
-  expect won.contains("in 9 turns. You win. Hints: 0. Moves taken back: 4.")
-  expect won.contains("Four glasses now set.")
-}
-
-test "back takes back a move with its refill, and back N needs a turn on which you chose" {
-  var session = Session.new(:breakfast_room)
-  expect session.type_keys("frlfh").contains("Breakfast Room, turn 7")
-  for turn in ["6", "7", "0", "x", "99999999999999999999"] {
-    session.expect_refuses("back {turn}", not_a_choice)
-  }
-
-  expect session.answer("back").join("\n").contains("Breakfast Room, turn 5")
-  session.expect_refuses("back 5", not_a_choice)
-}
-
-test "going back never reaches into an earlier race or room" {
-  var session = Session.new(:breakfast_room)
-  line = each("back", "back 1")
-  _ = session.type_keys("f")
-  _ = session.answer("again")
-  session.expect_refuses(line, nothing_to_take_back)
-  _ = session.type_keys(winning_line(:breakfast_room))
-  expect session.answer("").join("\n").contains("Palm Court, turn 1")
-  session.expect_refuses(line, nothing_to_take_back)
-}
-
-test "a win that's taken back no longer opens the next room" {
-  var session = Session.new(:breakfast_room)
-  _ = session.type_keys(winning_line(:breakfast_room))
-  expect session.answer("back").join("\n").contains("Breakfast Room, turn 9")
-  expect session.answer("") == [session.prompt()] and session.trial.room == :breakfast_room
-}
-
-test "going back gives him back his patience" {
-  var session = Session.new(:unlisted_room), races = List<Race>()
-  _ = session.type_keys("lhhh")
-  for _ in 0..27 {
-    expect session.trial.position.race.him.stride.square == session.trial.course.floor.his_door
-    _ = session.type_keys("h")
-    races.push(session.trial.position.race)
-  }
-
-  expect session.trial.position.turn() == 32 and session.trial.position.race.him.stride.pace == 1
-  _ = session.answer("back 5")
-  for race in races {
-    _ = session.type_keys("h")
-    expect session.trial.position.race == race
-  }
-}
-
-type Step = move(Move) | back | back_to(SmallTurn)
-type Steps = List<Step> where it.size <= 40
-
-// The model keeps only the moves that stand, and types them into a new game.
-test "after going back, the game is as if you had never made the moves that you took back" (
-  room: Room,
-  steps: Steps,
-) {
-  set_time_limit(120s)
-  var session = Session.new(room), standing = List<(Int, Move)>()
-  for step in steps {
-    match step {
-      :move(move) => {
-        turn = session.trial.position.turns_played + 1
-        _ = session.answer(move.key())
-        if session.trial.position.turns_played >= turn { standing.push((turn, move)) }
-      }
-      :back => {
-        _ = session.answer("back")
-        _ = standing.pop()
-      }
-      :back_to(turn) => {
-        _ = session.answer("back {turn}")
-        if standing.any(made => made.0 == turn) { standing.retain(made => made.0 < turn) }
-      }
-    }
-
-    if session.is_over { return }
-  }
-
-  var fresh = Session.new(room)
-  for (_, move) in standing { _ = fresh.answer(move.key()) }
-  expect session.trial.position == fresh.trial.position
-    and session.trial.choices == fresh.trial.choices
 }
 
 fn Session.type_line(edit self, line: Str) -> Text { @answer(line).join("\n") }
@@ -353,13 +252,4 @@ test "the screen counts one turn to go in the singular" {
   expect answer.contains("Breakfast Room, turn 9\n")
   expect answer.contains("You (A) walking north, 1 turn to go\n")
   expect answer.contains("Him (B) running north, 2 turns to go\n")
-}
-
-test "back N may have capitals, a tab and leading zeros" {
-  var session = greeted(:breakfast_room), fresh = greeted(:breakfast_room)
-  _ = session.answer("frlf")
-  answer = session.type_line("BACK\t003")
-  expect read_observation([answer], 6).starts_with("Subject A went back to turn 3.")
-  expect answer.cut_text("\n\n+").1 == fresh.type_line("fr").cut_text("\n\n+").1
-  expect answer.contains("Breakfast Room, turn 3\n")
 }
