@@ -26,8 +26,7 @@
 
 ## Other rules
 ### The race
-- Finishing on the same turn is a dead heat. Nobody wins, and the room is run again.
-- The waiters pass through each other. Ripples are the only way to delay the other.
+- You stop on reaching the far table, with no bump.
 - A ripple that arrives while you refill lands in the fresh glass. It's never enough to spill it.
 
 ### What you type
